@@ -1,0 +1,31 @@
+// Percentages, to the two decimal places that the report prints.
+
+pub type Percent = Hundredths where 0 <= it <= 100
+pub type Hundredths = Decimal(2)
+
+// The number of units in 100%.
+pub const whole = 10_000
+
+// Returns `part / total` to the nearest unit. A half goes up.
+pub fn nearest(part: Size, total: Size) -> Percent {
+  require part <= total, total > 0
+  claim (2 * result.units - 1) * total <= 2 * part * whole < (2 * result.units + 1) * total
+
+  Hundredths.units(Int((2 * i128(part) * whole + total) / (2 * total)))
+}
+
+// Returns `part / total`, rounded up to a unit.
+pub fn rounded_up(part: Size, total: Size) -> Percent {
+  require part <= total, total > 0
+  claim (result.units - 1) * total < part * whole <= result.units * total
+
+  Hundredths.units(Int((i128(part) * whole + total - 1) / total))
+}
+
+expect nearest(1, 3) == 33.33
+expect nearest(2, 3) == 66.67
+expect nearest(1, 32) == 3.13
+expect rounded_up(1, 3) == 33.34
+expect rounded_up(1, 4) == 25
+expect rounded_up(0, 7) == 0
+expect rounded_up(7, 7) == 100
