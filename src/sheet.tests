@@ -1,0 +1,33 @@
+fn pairs(text: Str) -> List<(Size, Text, Seeds)> {
+  records(text, ["name", "n"])
+    .map(row => (row.line, "{row.text("name")}", row.whole_number("n", 1, 9)))
+}
+
+fn mistake_in(text: Str) -> Text {
+  _ = pairs(text) catch e { return "{e.line}: {e.message}" }
+  "none"
+}
+
+test "a spreadsheet's export is read as it is" {
+  expect pairs("\u{feff}N ,Note, Name,,\r\n 1,x,\"a, b\",,\r\n,,,,\r\n\r\n2,,c\u{a0},,")
+    == [(2, "a, b", 1), (5, "c", 2)]
+}
+
+test "a header has each column once" {
+  expect mistake_in("") == "1: expected the header name,n"
+  expect mistake_in("\nname\na") == "2: the header has no column named n"
+  expect mistake_in("name,n,N") == "1: the header has more than one column named n"
+}
+
+test "a bad row is reported with its line" {
+  expect mistake_in("name,n\na,1\nb") == "3: expected 2 cells, as in the header, but found 1"
+  expect mistake_in("name,n\na,1,5") == "2: expected 2 cells, as in the header, but found 3"
+  expect mistake_in("name,n\n ,1") == "2: name is blank"
+  expect mistake_in("name,n\na,") == "2: n is blank"
+  expect mistake_in("name,n\na,1\n\"b,2").starts_with("3: ")
+}
+
+test "a number has to be whole, and in its range" {
+  cell = each("0", "10", "-1", "1.5", "one", "99999999999999999999")
+  expect mistake_in("name,n\na,{cell}") == "2: n must be a whole number from 1 to 9, not \"{cell}\""
+}
