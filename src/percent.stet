@@ -6,6 +6,8 @@ pub type Hundredths = Decimal(2)
 // The number of units in 100%.
 pub const whole = 10_000
 
+pub fn parse(text: Str) -> Percent? { Percent.of(try Hundredths.read(text)) }
+
 // Returns `part / total` to the nearest unit. A half goes up.
 pub fn nearest(part: Size, total: Size) -> Percent {
   require part <= total, total > 0

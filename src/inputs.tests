@@ -1,0 +1,70 @@
+const trays_header = "lot,tray,sown,sprouted\n"
+const table_header = "trays,seeds_per_tray,rate_from,rate_to,max_gap\n"
+
+fn mistake_in_trays(rows: Str) -> Text {
+  _ = parse_lots(trays_header + rows) catch e { return "{e.line}: {e.message}" }
+  "none"
+}
+
+fn mistake_in_table(rows: Str) -> Text {
+  _ = parse_table(table_header + rows) catch e { return "{e.line}: {e.message}" }
+  "none"
+}
+
+type LotName = oats | rye | wheat
+
+test "every tray counts once, toward its own lot" (drawn: [(LotName, u8, u8)]) {
+  var trays: List<(LotName, Count)> = [(:rye, Count { sown: 1, sprouted: 1 })]
+  for (name, sprouted, failed) in drawn {
+    trays.push((name, Count { sown: Int(sprouted) + failed + 1, sprouted }))
+  }
+
+  var text = copy trays_header, names = List<Text>()
+  for index, (name, count) in trays {
+    text.add("{name.name},{index},{count.sown},{count.sprouted}\n")
+    names.push_unique("{name.name}")
+  }
+
+  found = parse_lots(text)
+  expect found.map(lot => lot.name) == names
+  for lot in found {
+    expect lot.trays
+      == trays.filter(((name, _)) => name.name == lot.name).map(((_, count)) => count)
+  }
+}
+
+test "impossible counts are refused" {
+  expect mistake_in_trays("A,1,100,101")
+    == `2: sprouted must be a whole number from 0 to 100, not "101"`
+  expect mistake_in_trays("A,1,100,-1").starts_with("2: sprouted must be")
+  expect mistake_in_trays("A,1,0,0").starts_with("2: sown must be")
+  expect mistake_in_trays("A,1,100,") == "2: sprouted is blank"
+  expect mistake_in_trays("A,1,{max_seeds},0\nA,2,1,0")
+    == `3: lot "A" has more than 100,000,000,000,000 seeds`
+}
+
+test "a repeated tray, a lot that's spelled two ways and an empty file are refused" {
+  expect mistake_in_trays("A,x,9,9\nB,x,9,9\nA,X,9,8")
+    == `4: tray "X" of lot "A" is already on line 2`
+  expect mistake_in_trays("A,1,9,9\na,2,9,1") == `3: lot "a" is written "A" above`
+  expect mistake_in_trays("") == "1: there are no trays"
+}
+
+test "a table's rows are read" {
+  expect parse_table(table_header + "4,100,91,92,11\n2,50,0,100,7.5").rows == [
+    Row { trays: 4, tray_size: 100, rate_from: 91, rate_to: 92, max_gap: 11 },
+    Row { trays: 2, tray_size: 50, rate_from: 0, rate_to: 100, max_gap: 7.5 },
+  ]
+  expect parse_table(table_header).rows.is_empty()
+}
+
+test "a table that's ambiguous or out of range is refused" {
+  expect mistake_in_table("\n4,100,91,92,11\n4,50,91,92,11\n4,100,92,94,10")
+    == "5: its rates overlap those on line 3"
+  expect mistake_in_table("4,100,92,91,11")
+    == `2: rate_to must be a whole number from 92 to 100, not "91"`
+  expect mistake_in_table("4,100,91,101,11").starts_with("2: rate_to must be")
+  expect mistake_in_table("4,100,90.5,92,11").starts_with("2: rate_from must be")
+  expect mistake_in_table("4,100,91,92,{each("-1", "100.01", "1.005", "5%")}")
+    .starts_with("2: max_gap must be")
+}
