@@ -106,3 +106,15 @@ pub proof fn tail_grows_with_rate(n: Int, k: Int, low: Int, high: Int, whole: In
     tail_splits(n - 1, k - 1, low, whole - low)
   }
 }
+
+// Seeds that can't sprout never do, and seeds that can't fail all sprout.
+pub proof fn sure_outcomes(n: Int, k: Int, whole: Int) {
+  require n >= 0
+  claim if k > 0 { at_least(n, k, 0, whole) == 0 }
+  claim if k <= n { at_least(n, k, whole, 0) == whole.power(n) }
+
+  if n > 0 {
+    sure_outcomes(n - 1, k - 1, whole)
+    sure_outcomes(n - 1, k, whole)
+  }
+}
