@@ -39,9 +39,9 @@ pub fn Report.text(self) -> Text {
 }
 
 fn Report.summary(self) -> Text {
-  passed = @findings.count(finding => finding.verdict is :pass(_))
-  retests = @findings.count(finding => finding.verdict is :retest(_))
-  uncovered = @findings.count(finding => finding.verdict is :not_covered(_))
+  passed = @findings.count(finding => finding.verdict is :pass(_)).with_commas()
+  retests = @findings.count(finding => finding.verdict is :retest(_)).with_commas()
+  uncovered = @findings.count(finding => finding.verdict is :not_covered(_)).with_commas()
   "{@findings.size.with_noun("lot", "lots")}: "
     + "{passed} within tolerance, {retests} to retest, {uncovered} not covered by the table"
 }
