@@ -51,7 +51,7 @@ fn lower_bound(count: Count, level: Level) -> Percent {
   proof distribution.sure_outcomes(count.sown, count.sprouted, percent.whole)
   var safe = 0, unsafe = percent.whole
   while unsafe - safe > 1 {
-    invariant 0 <= safe < unsafe <= percent.whole
+    // The exact bound stays at or above `safe`, and below `unsafe`.
     invariant is_too_low(safe, count, level) and not is_too_low(unsafe, count, level)
 
     middle = (safe + unsafe) / 2

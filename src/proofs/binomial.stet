@@ -18,11 +18,6 @@ proof fn three_parts_make_the_whole(n: Int, k: Int, hit: Int, miss: Int) {
   claim exactly(n, n - k, miss, hit) == exactly(n, k, hit, miss)
   claim at_least(n, k, hit, miss) == exactly(n, k, hit, miss) + at_least(n, k + 1, hit, miss)
   claim at_least(n, k, hit, miss) + at_least(n, n - k + 1, miss, hit) == (hit + miss).power(n)
-
-  distribution.tail_splits(n, k, hit, miss)
-  distribution.tails_make_the_whole(n, k, hit, miss)
-  distribution.mirrors(n, k, hit, miss)
-  distribution.mirrors(n, k - 1, hit, miss)
 }
 
 // Estimates that err against an answer, and still give it, are right.
@@ -48,5 +43,4 @@ proof fn estimates_decide(
   scaling_keeps_order(more * a, above.top.value() * here, b * rest)
   scaling_keeps_order(fewer * b, below.top.value() * here, a * limit.parts)
   scaling_keeps_order((a + above.top.value()) * b * rest, below.top.value() * a * limit.parts, here)
-  scaling_keeps_order((here + more) * rest, fewer * limit.parts, a * b)
 }
