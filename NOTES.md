@@ -21,3 +21,17 @@
    bound is still exact.
 5. Every tray counts once, toward its own lot. A mistake in a file stops the run, and no lot gets a
    verdict from part of the data.
+
+## Other rules that a user would notice
+
+- Lots are listed in the order that they first appear, and a lot's rows needn't be together.
+- The rate is printed to the nearest 0.01%, halves up. The gap is printed rounded up.
+- A lot that needs a retest, or isn't covered, still gets its rate and bounds.
+- Spaces around a cell, blank rows and the case of column names are ignored.
+- A tray that's listed twice in a lot is refused, and so are lot names that differ only in case.
+- A trays file with no trays is refused. A table with no rows is accepted, and covers nothing.
+- A table is refused if two rows for the same number and size of trays share a rate.
+- A table's row covers only the rates that it lists. A row for 90 to 94 doesn't also cover 6 to 10.
+- A lot of one tray has a gap of 0, and is covered only if the table has a row for one tray.
+- A confidence level below 1 is refused, so that 0.95 isn't taken for 0.95%.
+- A lot of more than 10^14 seeds is refused, since the arithmetic couldn't hold it.
