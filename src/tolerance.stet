@@ -52,6 +52,34 @@ pub spec fn trays_agree(row: Row, lot: Lot) -> Bool {
   }
 }
 
+// Whether `gap` is the widest difference between two of the lot's trays, in percentage points,
+// rounded up. It's meant for a lot whose trays are all of one size.
+pub spec fn is_gap_of(gap: Percent, lot: Lot) -> Bool {
+  is_wide_enough = every a in lot.trays {
+    every b in lot.trays { (a.sprouted - b.sprouted) * 10_000 <= gap.units * a.sown }
+  }
+
+  is_no_wider = any a in lot.trays {
+    any b in lot.trays {
+      (a.sprouted - b.sprouted) * 10_000 > (gap.units - 1) * a.sown
+    }
+  }
+
+  is_wide_enough and is_no_wider
+}
+
+// Whether `reason` says what's so about the lot.
+pub spec fn is_true_of(reason: Uncovered, lot: Lot) -> Bool {
+  sown = lot.trays.sum(tray => tray.sown)
+  sprouted = lot.trays.sum(tray => tray.sprouted)
+  match reason {
+    :unequal_trays => lot.trays.any(tray => tray.sown != lot.trays[0].sown)
+    :no_row(lookup) => lookup.trays == lot.trays.size
+      and lot.trays.all(tray => tray.sown == lookup.tray_size)
+      and (2 * lookup.average - 1) * sown <= 200 * sprouted < (2 * lookup.average + 1) * sown
+  }
+}
+
 fn overlap(a: Row, b: Row) -> Bool {
   a.trays == b.trays
     and a.tray_size == b.tray_size
@@ -93,6 +121,15 @@ pub fn Table.judge(self, lot: Lot) -> Verdict {
   // The figures that are printed beside a verdict never contradict it.
   claim if result is :pass(shown) { shown.gap <= shown.allowed }
   claim if result is :retest(shown) { shown.gap > shown.allowed }
+
+  // They're the lot's own gap and the covering row's allowance, and a reason is a true one.
+  claim if result is :pass(shown) | :retest(shown) {
+    is_gap_of(shown.gap, lot) and every row in @rows {
+      if covers(row, lot) { shown.allowed == row.max_gap }
+    }
+  }
+
+  claim if result is :not_covered(reason) { is_true_of(reason, lot) }
 
   tray_size = lot.tray_size() else return :not_covered(:unequal_trays)
   lookup = Lookup { trays: lot.trays.size, tray_size, average: average(lot.total) }
