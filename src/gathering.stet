@@ -1,4 +1,6 @@
 // Gathers the trays of a file into lots.
+part proofs/gathering
+
 import unicode
 import ./lots { Count, Lot, max_seeds }
 import ./sheet { Mistake }
@@ -23,36 +25,88 @@ pub spec fn are_lots_of(found: [Lot], trays: [Tray]) -> Bool {
     and every lot in found { lot.trays == counts_for(lot.name, trays) }
 }
 
+// Whether two rows are for one tray, or spell one lot in two ways.
+pub spec fn clash(a: Tray, b: Tray) -> Bool {
+  unicode.name_key(a.lot) == unicode.name_key(b.lot)
+    and (a.lot != b.lot or unicode.name_key(a.label) == unicode.name_key(b.label))
+}
+
+pub spec fn is_free_of_clashes(trays: [Tray]) -> Bool {
+  every i in 0..trays.size {
+    every j in 0..i { not clash(trays[i], trays[j]) }
+  }
+}
+
+pub spec fn seeds_for(name: Str, trays: [Tray]) -> Int {
+  counts_for(name, trays).sum(count => count.sown)
+}
+
+// Whether there are some trays, none of them clash, and no lot is too large to count.
+pub spec fn are_usable(trays: [Tray]) -> Bool {
+  trays.size > 0
+    and is_free_of_clashes(trays)
+    and every tray in trays { seeds_for(tray.lot, trays) <= 100_000_000_000_000 }
+}
+
 // Returns the lots in the order that they first appear. A lot's trays needn't be next to each
 // other.
 pub fn gather(trays: [Tray]) -> List<Lot> {
-  claim if succeeds { are_lots_of(result, trays) and result.size > 0 }
+  claim if succeeds { are_lots_of(result, trays) }
 
-  var lots_by_key = Map<Text, Lot>(), tray_lines = Map<(Text, Text), Size>()
+  // A tray can't count twice by being listed twice, and good trays are never refused.
+  claim succeeds == are_usable(trays)
+
+  var so_far = Gathering {}
   for at, tray in trays {
-    invariant every key, lot in lots_by_key { key == unicode.name_key(lot.name) }
-    invariant every _, lot in lots_by_key { lot.trays == counts_for(lot.name, trays[..at]) }
-    invariant every done in trays[..at] {
-      lots_by_key.get(unicode.name_key(done.lot)) is some(lot) and lot.name == done.lot
-    }
+    invariant so_far.trays == trays[..at]
 
-    lot_key = unicode.name_key(tray.lot)
-    tray_key = (lot_key, unicode.name_key(tray.label))
-    if tray_lines.get(tray_key) is some(line) {
-      fail tray.mistake("tray \"{tray.label}\" of lot \"{tray.lot}\" is already on line {line}")
-    }
-
-    tray_lines[tray_key] = tray.line
-    if edit lots_by_key.get(lot_key) is some(lot) {
-      add_tray(edit lot, tray)
-    } else {
-      lots_by_key[lot_key] = Lot(tray.lot, tray.count)
-    }
+    proof seeds_only_grow(tray.lot, trays, at + 1)
+    so_far.add(tray)
   }
 
   // Otherwise an empty export would look like a run in which every lot passed.
-  if lots_by_key.is_empty() { fail Mistake { line: 1, message: "there are no trays" } }
-  lots_by_key.values()
+  if trays.is_empty() { fail Mistake { line: 1, message: "there are no trays" } }
+  so_far.lots_by_key.values()
+}
+
+// The lots that `trays` make, and the line that each of those trays is on.
+type Gathering {
+  trays: ProofOnly<List<Tray>> = proof_only([]),
+  lots_by_key: Map<Text, Lot> = Map(),
+  tray_lines: Map<(Text, Text), Size> = Map(),
+}
+  claim is_free_of_clashes(@trays)
+  claim every key, lot in @lots_by_key { key == unicode.name_key(lot.name) }
+  claim every _, lot in @lots_by_key { lot.trays == counts_for(lot.name, @trays) }
+  claim every tray in @trays {
+    @lots_by_key.get(unicode.name_key(tray.lot)) is some(lot) and lot.name == tray.lot
+  }
+  claim every key: (Text, Text) {
+    @tray_lines.has(key)
+      == @trays.any(tray => key == (unicode.name_key(tray.lot), unicode.name_key(tray.label)))
+  }
+
+fn Gathering.add(edit self, tray: Tray) {
+  claim if succeeds { @trays == old @trays + [tray] }
+  claim if fails {
+    (old @trays).any(earlier => clash(tray, earlier))
+      or seeds_for(tray.lot, old @trays) + tray.count.sown > max_seeds
+  }
+
+  lot_key = unicode.name_key(tray.lot)
+  tray_key = (lot_key, unicode.name_key(tray.label))
+  if @tray_lines.get(tray_key) is some(line) {
+    fail tray.mistake("tray \"{tray.label}\" of lot \"{tray.lot}\" is already on line {line}")
+  }
+
+  if edit @lots_by_key.get(lot_key) is some(lot) {
+    add_tray(edit lot, tray)
+  } else {
+    @lots_by_key[lot_key] = Lot(tray.lot, tray.count)
+  }
+
+  @tray_lines[tray_key] = tray.line
+  @trays = proof_only(@trays + [tray])
 }
 
 fn add_tray(edit lot: Lot, tray: Tray) {

@@ -50,6 +50,10 @@ test "a repeated tray, a lot that's spelled two ways and an empty file are refus
   expect mistake_in_trays("") == "1: there are no trays"
 }
 
+test "lots share neither their trays' labels nor their limit on seeds" {
+  expect mistake_in_trays("A,1,{max_seeds - 1},0\nB,1,{max_seeds},0\nA,2,1,0") == "none"
+}
+
 test "a table's rows are read" {
   expect parse_table(table_header + "4,100,91,92,11\n2,50,0,100,7.5").rows == [
     Row { trays: 4, tray_size: 100, rate_from: 91, rate_to: 92, max_gap: 11 },
