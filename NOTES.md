@@ -28,7 +28,9 @@
 - The rate is printed to the nearest 0.01%, halves up. The gap is printed rounded up.
 - A lot that needs a retest, or isn't covered, still gets its rate and bounds.
 - Spaces around a cell, blank rows and the case of column names are ignored.
-- A tray that's listed twice in a lot is refused, and so are lot names that differ only in case.
+- A tray that's listed twice in a lot is refused, and so is a lot whose name is spelled two ways.
+  Names that differ only in case, in the kind or number of spaces between words, or in invisible
+  characters are taken for one name.
 - A trays file with no trays is refused. A table with no rows is accepted, and covers nothing.
 - A table is refused if two rows for the same number and size of trays share a rate.
 - A table's row covers only the rates that it lists. A row for 90 to 94 doesn't also cover 6 to 10.

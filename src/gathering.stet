@@ -8,6 +8,17 @@ import ./sheet { Mistake }
 // One row of the trays file.
 pub data Tray { lot: Text, label: Text, count: Count, line: Size }
 
+// Names have the same key if they differ only in case, in the kind or number of spaces between
+// their words, or in characters that can't be seen.
+fn key_of(name: Str) -> Text {
+  var visible = ""
+  for char in name.chars {
+    if not unicode.is_default_ignorable(char) { visible.push_char(char) }
+  }
+
+  unicode.name_key(unicode.words(visible).join(" "))
+}
+
 // The counts of the trays that name this lot, in their order.
 pub spec fn counts_for(name: Str, trays: [Tray]) -> [Count] {
   trays.filter(tray => tray.lot == name).map(tray => tray.count)
@@ -27,8 +38,7 @@ pub spec fn are_lots_of(found: [Lot], trays: [Tray]) -> Bool {
 
 // Whether two rows are for one tray, or spell one lot in two ways.
 pub spec fn clash(a: Tray, b: Tray) -> Bool {
-  unicode.name_key(a.lot) == unicode.name_key(b.lot)
-    and (a.lot != b.lot or unicode.name_key(a.label) == unicode.name_key(b.label))
+  key_of(a.lot) == key_of(b.lot) and (a.lot != b.lot or key_of(a.label) == key_of(b.label))
 }
 
 pub spec fn is_free_of_clashes(trays: [Tray]) -> Bool {
@@ -76,14 +86,13 @@ type Gathering {
   tray_lines: Map<(Text, Text), Size> = Map(),
 }
   claim is_free_of_clashes(@trays)
-  claim every key, lot in @lots_by_key { key == unicode.name_key(lot.name) }
+  claim every key, lot in @lots_by_key { key == key_of(lot.name) }
   claim every _, lot in @lots_by_key { lot.trays == counts_for(lot.name, @trays) }
   claim every tray in @trays {
-    @lots_by_key.get(unicode.name_key(tray.lot)) is some(lot) and lot.name == tray.lot
+    @lots_by_key.get(key_of(tray.lot)) is some(lot) and lot.name == tray.lot
   }
   claim every key: (Text, Text) {
-    @tray_lines.has(key)
-      == @trays.any(tray => key == (unicode.name_key(tray.lot), unicode.name_key(tray.label)))
+    @tray_lines.has(key) == @trays.any(tray => key == (key_of(tray.lot), key_of(tray.label)))
   }
 
 fn Gathering.add(edit self, tray: Tray) {
@@ -93,13 +102,19 @@ fn Gathering.add(edit self, tray: Tray) {
       or seeds_for(tray.lot, old @trays) + tray.count.sown > max_seeds
   }
 
-  lot_key = unicode.name_key(tray.lot)
-  tray_key = (lot_key, unicode.name_key(tray.label))
+  lot_key = key_of(tray.lot)
+  tray_key = (lot_key, key_of(tray.label))
   if @tray_lines.get(tray_key) is some(line) {
     fail tray.mistake("tray \"{tray.label}\" of lot \"{tray.lot}\" is already on line {line}")
   }
 
+  proof one_more_tray(@trays, tray)
+  prove if not @lots_by_key.has(lot_key) { counts_for(tray.lot, @trays).size == 0 }
   if edit @lots_by_key.get(lot_key) is some(lot) {
+    prove lot.total.sown == seeds_for(lot.name, @trays)
+    prove @trays.any(earlier => earlier.lot == lot.name)
+    prove key_of(lot.name) == lot_key
+    prove if lot.name != tray.lot { @trays.any(earlier => clash(tray, earlier)) }
     add_tray(edit lot, tray)
   } else {
     @lots_by_key[lot_key] = Lot(tray.lot, tray.count)
@@ -110,9 +125,12 @@ fn Gathering.add(edit self, tray: Tray) {
 }
 
 fn add_tray(edit lot: Lot, tray: Tray) {
+  claim fails == (tray.lot != old lot.name or old lot.total.sown + tray.count.sown > max_seeds)
+
   // It's not safe to guess whether "a1" is the lot "A1". Either mistake could let a lot pass.
   if tray.lot != lot.name {
-    fail tray.mistake("lot \"{tray.lot}\" is written \"{lot.name}\" above")
+    hint = "case, spaces and hidden characters count"
+    fail tray.mistake("lot \"{tray.lot}\" is written \"{lot.name}\" above ({hint})")
   }
 
   lot.add(tray.count) catch _ {

@@ -46,8 +46,24 @@ test "impossible counts are refused" {
 test "a repeated tray, a lot that's spelled two ways and an empty file are refused" {
   expect mistake_in_trays("A,x,9,9\nB,x,9,9\nA,X,9,8")
     == `4: tray "X" of lot "A" is already on line 2`
-  expect mistake_in_trays("A,1,9,9\na,2,9,1") == `3: lot "a" is written "A" above`
+  expect mistake_in_trays("A,1,9,9\na,2,9,1")
+    == `3: lot "a" is written "A" above (case, spaces and hidden characters count)`
   expect mistake_in_trays("") == "1: there are no trays"
+}
+
+// Each of these once split a lot in two, and both halves could then pass.
+test "a name that only looks like an earlier one is refused" {
+  name = each("A 1\u{200e}", "\u{feff}A 1", "A\u{200b} 1", "A \u{ad} 1", "A\u{a0}1", "A  1")
+  expect mistake_in_trays("A 1,1,100,90\n{name},2,100,50")
+    == "3: lot \"{name}\" is written \"A 1\" above (case, spaces and hidden characters count)"
+  expect mistake_in_trays("L,A 1,100,90\nL,{name},100,90")
+    == "3: tray \"{name}\" of lot \"L\" is already on line 2"
+}
+
+test "names that a reader can tell apart are different lots" {
+  names: List<Text> = ["A 1", "A1", "A-1", "A 01", "\u{c4} 1"]
+  text = trays_header + names.map(name => "{name},1,9,9\n").join("")
+  expect parse_lots(text).map(lot => lot.name) == names
 }
 
 test "lots share neither their trays' labels nor their limit on seeds" {
