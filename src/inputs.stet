@@ -5,13 +5,48 @@ import ./percent
 import ./sheet { Mistake, Record }
 import ./tolerance { Row, Table }
 
-pub fn parse_lots(text: Str) -> List<Lot> { gathering.gather(parse_trays(text)) }
+const tray_columns: List<Text> = ["lot", "tray", "sown", "sprouted"]
+const table_columns: List<Text> = ["trays", "seeds_per_tray", "rate_from", "rate_to", "max_gap"]
+
+spec fn is_tray_in(tray: Tray, record: Record) -> Bool {
+  record.has_text("lot", tray.lot)
+    and record.has_text("tray", tray.label)
+    and record.has_number("sown", tray.count.sown)
+    and record.has_number("sprouted", tray.count.sprouted)
+}
+
+spec fn is_row_in(row: Row, record: Record) -> Bool {
+  record.has_number("trays", row.trays)
+    and record.has_number("seeds_per_tray", row.tray_size)
+    and record.has_number("rate_from", row.rate_from)
+    and record.has_number("rate_to", row.rate_to)
+    and record.has_percent("max_gap", row.max_gap)
+}
+
+pub fn parse_lots(text: Str) -> List<Lot> {
+  claim if succeeds {
+    parse_trays(text) returns trays
+      and gathering.are_usable(trays)
+      and gathering.are_lots_of(result, trays)
+  }
+
+  gathering.gather(parse_trays(text))
+}
 
 fn parse_trays(text: Str) -> List<Tray> {
-  sheet.records(text, ["lot", "tray", "sown", "sprouted"]).map(parse_tray)
+  // Each record becomes one tray, so one that can't be read is never passed over.
+  claim if succeeds {
+    sheet.records(text, tray_columns) returns records
+      and result.size == records.size
+      and every i, tray in result { is_tray_in(tray, records[i]) }
+  }
+
+  sheet.records(text, tray_columns).map(parse_tray)
 }
 
 fn parse_tray(record: Record) -> Tray {
+  claim if succeeds { is_tray_in(result, record) }
+
   lot = record.text("lot")
   label = record.text("tray")
   sown = record.whole_number("sown", 1, max_seeds)
@@ -20,9 +55,19 @@ fn parse_tray(record: Record) -> Tray {
 }
 
 pub fn parse_table(text: Str) -> Table {
-  records = sheet.records(text, ["trays", "seeds_per_tray", "rate_from", "rate_to", "max_gap"])
+  // The table has the file's rows, and no others.
+  claim if succeeds {
+    sheet.records(text, table_columns) returns listed
+      and result.rows.size == listed.size
+      and every i, row in result.rows { is_row_in(row, listed[i]) }
+  }
+
+  records = sheet.records(text, table_columns)
   var tolerances = Table()
-  for record in records {
+  for at, record in records {
+    invariant tolerances.rows.size == at
+    invariant every i, row in tolerances.rows { is_row_in(row, records[i]) }
+
     row = parse_row(record)
     tolerances.add(row) catch overlap {
       fail record.mistake("its rates overlap those on line {records[overlap.earlier].line}")
@@ -33,6 +78,8 @@ pub fn parse_table(text: Str) -> Table {
 }
 
 fn parse_row(record: Record) -> Row {
+  claim if succeeds { is_row_in(result, record) }
+
   trays = record.whole_number("trays", 1, max_seeds)
   tray_size = record.whole_number("seeds_per_tray", 1, max_seeds)
   rate_from = record.whole_number("rate_from", 0, 100)

@@ -2,6 +2,7 @@
 import csv
 import unicode
 import ./lots { Seeds }
+import ./percent { Hundredths, Percent }
 
 pub data Mistake { line: Size, message: Text }
 
@@ -56,15 +57,32 @@ fn position_of(column: Str, header: [Text], line: Size) -> Size {
 
 pub fn Record.mistake(self, take message: Text) -> Mistake { Mistake { line: @line, message } }
 
+// Whether the cell in `column` is this text.
+pub spec fn Record.has_text(self, column: Str, text: Str) -> Bool {
+  @cells.get(column) is some(cell) and cell == text
+}
+
+// Whether the cell in `column` spells this whole number.
+pub spec fn Record.has_number(self, column: Str, number: Int) -> Bool {
+  @cells.get(column) is some(cell) and parsed_int(cell) == number
+}
+
+// Whether the cell in `column` spells this percentage, with nothing rounded away.
+pub spec fn Record.has_percent(self, column: Str, value: Percent) -> Bool {
+  @cells.get(column) is some(cell) and Hundredths.read(cell) is some(exact) and exact == value
+}
+
 // Returns the cell, which can't be blank.
 pub fn Record.text(self, column: Str) -> Str {
+  claim if succeeds { @has_text(column, result) }
+
   cell = @cells.get(column) else panic("only columns that were asked for are read")
   if cell.is_empty() { fail @mistake("{column} is blank") }
   cell
 }
 
 pub fn Record.whole_number(self, column: Str, low: Seeds, high: Seeds) -> Seeds {
-  claim if succeeds { low <= result <= high }
+  claim if succeeds { low <= result <= high and @has_number(column, result) }
 
   cell = @text(column)
   if cell.to_int() is some(number) and low <= number <= high { return number }
