@@ -9,18 +9,69 @@ pub data Mistake { line: Size, message: Text }
 // One row's cells, trimmed, under the names of the columns that were asked for.
 pub type Record { pub readonly line: Size, cells: Map<Text, Text> }
 
+// To the csv package's claims, a row is its cells' bytes.
+spec fn is_blank(cell: [u8]) -> Bool {
+  any text: Text { text.bytes == cell and unicode.trim(text).is_empty() }
+}
+
+spec fn is_heading(cell: [u8], column: Str) -> Bool {
+  any text: Text { text.bytes == cell and unicode.name_key(text) == column }
+}
+
+spec fn are_same_cells(texts: [Text], row: [List<u8>]) -> Bool {
+  texts.size == row.size and every at, text in texts { text.bytes == row[at] }
+}
+
+// The rows of some CSV that have something in them.
+pub spec fn filled_rows(text: [u8]) -> [List<List<u8>>] {
+  csv.table_of(text, ',').filter(row => row.any(cell => not is_blank(cell)))
+}
+
+spec fn Record.has_trimmed(self, column: Str, cell: [u8]) -> Bool {
+  any text: Text { text.bytes == cell and @has_text(column, unicode.trim(text)) }
+}
+
+// Whether, for each of `columns`, the record has the cell of `row` that's under that heading.
+pub spec fn Record.is_from(self, row: [List<u8>], header: [List<u8>], columns: [Text]) -> Bool {
+  row.size == header.size and every column in columns {
+    any at in 0..header.size {
+      is_heading(header[at], column) and @has_trimmed(column, row[at])
+    }
+  }
+}
+
+spec fn is_plain(reader: csv.Reader) -> Bool {
+  reader.separator_byte() == ',' and not reader.is_exact()
+}
+
 // Returns the rows under the header, apart from blank ones. The header may have the `columns` in
 // any order and any case, and others beside them.
 pub fn records(text: Str, columns: [Text]) -> List<Record> {
+  // No row is lost or repeated, and no cell is taken from another row or column.
+  spec rows = filled_rows(csv.without_bom(text, true))
+  claim if succeeds {
+    rows.size == result.size + 1
+      and every i, record in result { record.is_from(rows[i + 1], rows[0], columns) }
+  }
+
   var reader = csv.reader(text, ',')
   if not next_row(edit reader) {
     fail Mistake { line: 1, message: "expected the header {columns.join(",")}" }
   }
 
   header = reader.row.map(name => unicode.name_key(name))
-  positions = Map.of(columns, column => (column, position_of(column, header, reader.line)))
+  positions = columns.map(column => position_of(column, header, reader.line))
+  prove header.size == rows[0].size
+  prove every i, column in columns {
+    positions[i] < header.size and is_heading(rows[0][positions[i]], column)
+  }
+
   var found = List<Record>()
   while next_row(edit reader) {
+    invariant is_plain(reader) and found.size < rows.size
+    invariant filled_rows(reader.remaining()) == rows[found.size + 1..]
+    invariant every i, record in found { record.is_from(rows[i + 1], rows[0], columns) }
+
     if reader.row.size != header.size {
       fail Mistake {
         line: reader.line,
@@ -28,17 +79,48 @@ pub fn records(text: Str, columns: [Text]) -> List<Record> {
       }
     }
 
-    var cells = Map<Text, Text>()
-    for column, position in positions { cells[column] = unicode.trim(reader.row[position]) }
-    found.push(Record { line: reader.line, cells })
+    record = Record { line: reader.line, cells: pick(reader.row, columns, positions) }
+    prove are_same_cells(reader.row, rows[found.size + 1])
+    prove every column in columns {
+      any at in 0..header.size {
+        is_heading(rows[0][at], column) and record.has_trimmed(column, rows[found.size + 1][at])
+      }
+    }
+
+    found.push(record)
   }
 
   found
 }
 
+fn pick(row: [Text], columns: [Text], positions: [Size]) -> Map<Text, Text> {
+  require positions.size == columns.size
+  claim every column in columns {
+    any i in 0..columns.size {
+      columns[i] == column
+        and result.get(column) is some(cell)
+        and cell == unicode.trim(row[positions[i]])
+    }
+  }
+
+  var cells = Map<Text, Text>()
+  for at, column in columns { cells[column] = unicode.trim(row[positions[at]]) }
+  cells
+}
+
 // Moves to the next row that isn't blank, and returns false if there's none.
 fn next_row(edit reader: csv.Reader) -> Bool {
+  proved require is_plain(reader)
+  claim is_plain(reader)
+  spec ahead = filled_rows((old reader).remaining())
+  claim if succeeds { result == (ahead.size > 0) }
+  claim if succeeds and result {
+    are_same_cells(reader.row, ahead[0]) and filled_rows(reader.remaining()) == ahead[1..]
+  }
+
   loop {
+    invariant is_plain(reader) and filled_rows(reader.remaining()) == ahead
+
     has_row = reader.next() catch e { fail Mistake { line: e.line, message: "{e.kind.message()}" } }
     if not has_row { return false }
     if reader.row.any(cell => not unicode.trim(cell).is_empty()) { return true }
@@ -46,6 +128,8 @@ fn next_row(edit reader: csv.Reader) -> Bool {
 }
 
 fn position_of(column: Str, header: [Text], line: Size) -> Size {
+  claim if succeeds { result < header.size and header[result] == column }
+
   position = header.find_where(name => name == column)
     else fail Mistake { line, message: "the header has no column named {column}" }
   if header.count(name => name == column) > 1 {
