@@ -79,6 +79,13 @@ pub fn records(text: Str, columns: [Text]) -> List<Record> {
       }
     }
 
+    if reader.row.any(cell => hides_rows(cell, header.size)) {
+      fail Mistake {
+        line: reader.line,
+        message: "a quoted cell seems to have other rows inside it, so look for a stray quote",
+      }
+    }
+
     record = Record { line: reader.line, cells: pick(reader.row, columns, positions) }
     prove are_same_cells(reader.row, rows[found.size + 1])
     prove every column in columns {
@@ -91,6 +98,14 @@ pub fn records(text: Str, columns: [Text]) -> List<Record> {
   }
 
   found
+}
+
+// Two stray quotes in one column, such as ditto marks, make a single cell of all that's between
+// them. That cell has a line break and a whole row's commas for each row that it swallowed.
+fn hides_rows(cell: Str, width: Size) -> Bool {
+  if width < 2 or not cell.has('\n') { return false }
+  commas = cell.count(",")
+  commas % (width - 1) == 0 and 1 <= commas / (width - 1) <= cell.count("\n")
 }
 
 fn pick(row: [Text], columns: [Text], positions: [Size]) -> Map<Text, Text> {

@@ -31,3 +31,20 @@ test "a number has to be whole, and in its range" {
   cell = each("0", "10", "-1", "1.5", "one", "99999999999999999999")
   expect mistake_in("name,n\na,{cell}") == "2: n must be a whole number from 1 to 9, not \"{cell}\""
 }
+
+// To CSV, everything between two ditto marks is one cell, so a tray once went missing this way.
+test "rows that are caught between two stray quotes are refused" {
+  rows = each(
+    "a,1,\"\nb,2,\"",
+    "a,1,\"\r\n\r\nb,2,dry\r\nc,3,\"",
+    "\",1,dry\n\",2,dry",
+    "a,1,\"dry\nb,2,wet\"",
+  )
+  expect mistake_in("name,n,note\nz,9,mold\n{rows}")
+    == "3: a quoted cell seems to have other rows inside it, so look for a stray quote"
+}
+
+test "a note may have commas and line breaks" {
+  note = each("dry, cold, dark", "dry\ncold", "dry,\ncold", "dry, cold,\ndark, old, small")
+  expect pairs("name,n,note\na,1,\"{note}\"\nb,2,").map(pair => pair.1) == ["a", "b"]
+}
