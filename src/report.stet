@@ -12,7 +12,25 @@ const headings: List<Text> = [
   "Lot", "Trays", "Sown", "Sprouted", "Rate", "Lower", "Upper", "Gap", "Allowed", "Verdict",
 ]
 
+// Whether the report has one finding for each lot, in order, with that lot's own figures and
+// verdict, and its bounds at this level.
+pub spec fn Report.is_about(self, tested: [Lot], tolerances: Table, level: Level) -> Bool {
+  @level == level and @findings.size == tested.size and every i, lot in tested {
+    finding = @findings[i]
+    finding.name == lot.name
+      and finding.trays == lot.trays.size
+      and finding.total == lot.total
+      and finding.bounds == bounds.of(lot.total, level)
+      and finding.verdict == tolerances.judge(lot)
+      and (finding.verdict is :pass(_)) == tolerances.allows(lot)
+      and (finding.verdict is :retest(_)) == tolerances.demands_retest(lot)
+  }
+}
+
 pub fn Report.new(tested: [Lot], tolerances: Table, level: Level) -> Report {
+  claim result.is_about(tested, tolerances, level)
+  claim result.all_pass() == tested.all(lot => tolerances.allows(lot))
+
   findings = tested.map(lot => Finding {
     name: lot.name,
     trays: lot.trays.size,

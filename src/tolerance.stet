@@ -52,6 +52,16 @@ pub spec fn trays_agree(row: Row, lot: Lot) -> Bool {
   }
 }
 
+// Whether a row covers the lot, and its trays agree as well as that row asks.
+pub spec fn Table.allows(self, lot: Lot) -> Bool {
+  @rows.any(row => covers(row, lot) and trays_agree(row, lot))
+}
+
+// Whether a row covers the lot, and two of its trays differ by more than that row allows.
+pub spec fn Table.demands_retest(self, lot: Lot) -> Bool {
+  @rows.any(row => covers(row, lot) and not trays_agree(row, lot))
+}
+
 // Whether `gap` is the widest difference between two of the lot's trays, in percentage points,
 // rounded up. It's meant for a lot whose trays are all of one size.
 pub spec fn is_gap_of(gap: Percent, lot: Lot) -> Bool {
