@@ -16,7 +16,11 @@ pub type Lot { pub readonly name: Text, pub readonly trays: List<Count>, pub rea
 
 pub data TooManySeeds {}
 
-pub fn Count.rate(self) -> Percent { percent.nearest(@sprouted, @sown) }
+pub fn Count.rate(self) -> Percent {
+  claim (2 * result.units - 1) * @sown <= 20_000 * @sprouted < (2 * result.units + 1) * @sown
+
+  percent.nearest(@sprouted, @sown)
+}
 
 pub fn Lot.new(take name: Text, first_tray: Count) -> Lot {
   claim result.name == old name and result.trays == [first_tray]

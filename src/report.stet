@@ -2,6 +2,7 @@
 import unicode
 import ./bounds { Bounds, Level }
 import ./lots { Count, Lot }
+import ./percent { Hundredths, Percent }
 import ./tolerance { Table, Uncovered, Verdict }
 
 data Finding { name: Text, trays: Size, total: Count, bounds: Bounds, verdict: Verdict }
@@ -11,6 +12,10 @@ pub type Report { level: Level, findings: List<Finding> }
 const headings: List<Text> = [
   "Lot", "Trays", "Sown", "Sprouted", "Rate", "Lower", "Upper", "Gap", "Allowed", "Verdict",
 ]
+
+// The first and last columns are words, and the rest are numbers.
+const alignments: List<unicode.Align> =
+  List.filled_by(headings.size - 1, at => if at == 0 { unicode.Align.left } else { :right })
 
 // Whether the report has one finding for each lot, in order, with that lot's own figures and
 // verdict, and its bounds at this level.
@@ -31,6 +36,16 @@ pub fn Report.new(tested: [Lot], tolerances: Table, level: Level) -> Report {
   claim result.is_about(tested, tolerances, level)
   claim result.all_pass() == tested.all(lot => tolerances.allows(lot))
 
+  // The word that a technician reads is the one that the table gives that lot.
+  claim every i, lot in tested {
+    row = result.rows()[i + 1]
+    row[0] == lot.name
+      and (row[9] == "pass") == tolerances.allows(lot)
+      and (row[9] == "RETEST") == tolerances.demands_retest(lot)
+      and row[9].starts_with("NOT COVERED")
+        == not tolerances.rows.any(each_row => tolerance.covers(each_row, lot))
+  }
+
   findings = tested.map(lot => Finding {
     name: lot.name,
     trays: lot.trays.size,
@@ -44,27 +59,66 @@ pub fn Report.new(tested: [Lot], tolerances: Table, level: Level) -> Report {
 
 pub fn Report.all_pass(self) -> Bool { @findings.all(finding => finding.verdict is :pass(_)) }
 
-pub fn Report.text(self) -> Text {
-  var rows: List<List<Text>> = [headings]
-  for finding in @findings { rows.push(finding.cells()) }
+spec fn reads_as(cell: Str, value: Percent) -> Bool {
+  Hundredths.read(cell) is some(shown) and shown == value
+}
 
-  // The first and last columns are words, and the rest are numbers.
-  var alignments = List.filled(headings.size - 1, unicode.Align.right)
-  alignments[0] = :left
+// Whether a reader of these cells gets this finding's figures and verdict.
+spec fn Finding.is_shown_by(self, row: [Text]) -> Bool {
+  row.size == 10
+    and row[0] == @name
+    and parsed_int(row[1]) == @trays
+    and parsed_int(row[2]) == @total.sown
+    and parsed_int(row[3]) == @total.sprouted
+    and reads_as(row[4], @total.rate())
+    and reads_as(row[5], @bounds.lower)
+    and reads_as(row[6], @bounds.upper)
+    and match @verdict {
+      :pass(shown) =>
+        reads_as(row[7], shown.gap) and reads_as(row[8], shown.allowed) and row[9] == "pass"
+      :retest(shown) =>
+        reads_as(row[7], shown.gap) and reads_as(row[8], shown.allowed) and row[9] == "RETEST"
+      :not_covered(_) => row[7] == "-" and row[8] == "-" and row[9].starts_with("NOT COVERED")
+    }
+}
+
+pub fn Report.text(self) -> Text {
+  claim result.contains(unicode.format_table(@rows(), alignments))
+  claim result.ends_with(@summary())
+
   level = @level.text().without_trailing_zeros()
   "Germination in percent, with exact two-sided {level}% confidence bounds\n\n"
-    + "{unicode.format_table(rows, alignments)}\n{@summary()}\n"
+    + "{unicode.format_table(@rows(), alignments)}\n{@summary()}"
+}
+
+fn Report.rows(self) -> List<List<Text>> {
+  claim result.size == @findings.size + 1
+  claim result[0]
+    == ["Lot", "Trays", "Sown", "Sprouted", "Rate", "Lower", "Upper", "Gap", "Allowed", "Verdict"]
+  claim every i, finding in @findings { finding.is_shown_by(result[i + 1]) }
+
+  var rows: List<List<Text>> = [headings]
+  for finding in @findings { rows.push(finding.cells()) }
+  rows
 }
 
 fn Report.summary(self) -> Text {
+  // Only a lot that passed is counted as within tolerance.
+  spec passes = @findings.count(finding => finding.verdict is :pass(_))
+  claim result.starts_with(
+    "{@findings.size.with_noun("lot", "lots")}: {passes.with_commas()} within tolerance"
+  )
+
   passed = @findings.count(finding => finding.verdict is :pass(_)).with_commas()
   retests = @findings.count(finding => finding.verdict is :retest(_)).with_commas()
   uncovered = @findings.count(finding => finding.verdict is :not_covered(_)).with_commas()
   "{@findings.size.with_noun("lot", "lots")}: "
-    + "{passed} within tolerance, {retests} to retest, {uncovered} not covered by the table"
+    + "{passed} within tolerance, {retests} to retest, {uncovered} not covered by the table\n"
 }
 
 fn Finding.cells(self) -> List<Text> {
+  claim @is_shown_by(result)
+
   figures: List<Text> = [
     @name,
     "{@trays}",
