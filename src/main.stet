@@ -30,13 +30,41 @@ fn load<T: Owned>(file: cli.File, parse: fn(Str) -> T fails Mistake) -> T {
   }
 }
 
+// Whether `findings` is the report on the two files that `options` names, at its level.
+spec fn is_report_for(findings: Report, options: Options) -> Bool {
+  any io.read_text(trays_path, _) returned trays_text {
+    any io.read_text(table_path, _) returned table_text {
+      trays_path == options.trays.path()
+        and table_path == options.tolerances.path()
+        and inputs.parse_lots(trays_text) returns tested
+        and inputs.parse_table(table_text) returns tolerances
+        and findings.is_about(tested, tolerances, options.confidence)
+    }
+  }
+}
+
 fn assess(options: Options) -> Report {
+  claim if succeeds { is_report_for(result, options) }
+
   tolerances = load(options.tolerances, inputs.parse_table)
   Report(load(options.trays, inputs.parse_lots), tolerances, options.confidence)
 }
 
-fn main() -> u8 {
-  options = cli.read<Options>("germcheck", reject_repeats: true) catch e { return cli.report(e) }
+// Prints the report, and returns the exit code.
+fn run(options: Options) -> u8 {
+  // 0 and 1 come only after the whole report, and 0 just when every lot in it passes.
+  claim if result <= 1 {
+    any assess(asked) returned findings {
+      asked == options and io.printed() == findings.text() and (result == 0) == findings.all_pass()
+    }
+  }
+
+  // 2 is for a mistake in a file, and then no lot gets a verdict. 3 is for a report that's lost.
+  claim result <= 3
+  claim (result == 2) == assess failed
+  claim if result == 2 { io.printed() == "" }
+  claim (result == 3) == io.write_stdout failed
+
   findings = assess(options) catch e {
     return io.report(2, "germcheck: {system.unquoted_line(e.message)}")
   }
@@ -46,4 +74,18 @@ fn main() -> u8 {
   }
 
   if findings.all_pass() { 0 } else { 1 }
+}
+
+fn main() -> u8 {
+  claim never uses Stdout except [io.write_stdout, cli.read, cli.report]
+  claim never uses io.write_stdout except [run]
+  claim run.calls.size <= 1
+  claim before run(asked) {
+    any cli.read<Options> returned typed { typed == asked }
+  }
+
+  claim cli.read<Options> failed or any run returned code { code == result }
+
+  options = cli.read<Options>("germcheck", reject_repeats: true) catch e { return cli.report(e) }
+  run(options)
 }
