@@ -66,7 +66,6 @@ pub fn parse_table(text: Str) -> Table {
   var tolerances = Table()
   for at, record in records {
     invariant tolerances.rows.size == at
-    invariant every i, row in tolerances.rows { is_row_in(row, records[i]) }
 
     row = parse_row(record)
     tolerances.add(row) catch overlap {

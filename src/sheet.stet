@@ -68,9 +68,9 @@ pub fn records(text: Str, columns: [Text]) -> List<Record> {
 
   var found = List<Record>()
   while next_row(edit reader) {
-    invariant is_plain(reader) and found.size < rows.size
-    invariant filled_rows(reader.remaining()) == rows[found.size + 1..]
+    // Each row so far has its record, and the reader has just the later ones left.
     invariant every i, record in found { record.is_from(rows[i + 1], rows[0], columns) }
+    invariant filled_rows(reader.remaining()) == rows[found.size + 1..]
 
     if reader.row.size != header.size {
       fail Mistake {

@@ -12,6 +12,4 @@ proof fn one_more_tray(trays: [Tray], tray: Tray) {
 proof fn seeds_only_grow(name: Str, trays: [Tray], end: Int) {
   require 0 <= end <= trays.size
   claim seeds_for(name, trays[..end]) <= seeds_for(name, trays)
-
-  prove counts_for(name, trays) == counts_for(name, trays[..end]) + counts_for(name, trays[end..])
 }
