@@ -79,13 +79,6 @@ pub fn records(text: Str, columns: [Text]) -> List<Record> {
       }
     }
 
-    if reader.row.any(cell => hides_rows(cell, header.size)) {
-      fail Mistake {
-        line: reader.line,
-        message: "a quoted cell seems to have other rows inside it, so look for a stray quote",
-      }
-    }
-
     record = Record { line: reader.line, cells: pick(reader.row, columns, positions) }
     prove are_same_cells(reader.row, rows[found.size + 1])
     prove every column in columns {
@@ -100,14 +93,7 @@ pub fn records(text: Str, columns: [Text]) -> List<Record> {
   found
 }
 
-// Two stray quotes in one column, such as ditto marks, make a single cell of all that's between
-// them. That cell has a line break and a whole row's commas for each row that it swallowed.
-fn hides_rows(cell: Str, width: Size) -> Bool {
-  if width < 2 or not cell.has('\n') { return false }
-  commas = cell.count(",")
-  commas % (width - 1) == 0 and 1 <= commas / (width - 1) <= cell.count("\n")
-}
-
+// Returns the trimmed cell at each column's position.
 fn pick(row: [Text], columns: [Text], positions: [Size]) -> Map<Text, Text> {
   require positions.size == columns.size
   claim every column in columns {
@@ -138,8 +124,23 @@ fn next_row(edit reader: csv.Reader) -> Bool {
 
     has_row = reader.next() catch e { fail Mistake { line: e.line, message: "{e.kind.message()}" } }
     if not has_row { return false }
+    if reader.row.any(cell => hides_rows(cell, reader.row.size)) {
+      fail Mistake {
+        line: reader.line,
+        message: "a quoted cell seems to have other rows inside it, so look for a stray quote",
+      }
+    }
+
     if reader.row.any(cell => not unicode.trim(cell).is_empty()) { return true }
   }
+}
+
+// Two stray quotes in one column, such as ditto marks, make a single cell of all that's between
+// them. That cell has a line break and a whole row's commas for each row that it swallowed.
+fn hides_rows(cell: Str, width: Size) -> Bool {
+  if width < 2 or not cell.has('\n') { return false }
+  commas = cell.count(",")
+  commas % (width - 1) == 0 and 1 <= commas / (width - 1) <= cell.count("\n")
 }
 
 fn position_of(column: Str, header: [Text], line: Size) -> Size {

@@ -44,6 +44,10 @@ test "rows that are caught between two stray quotes are refused" {
     == "3: a quoted cell seems to have other rows inside it, so look for a stray quote"
 }
 
+test "the header can't hide a row either" {
+  expect mistake_in("name,n,\"note\na,1,\"\nb,2,").starts_with("1: a quoted cell seems")
+}
+
 test "a note may have commas and line breaks" {
   note = each("dry, cold, dark", "dry\ncold", "dry,\ncold", "dry, cold,\ndark, old, small")
   expect pairs("name,n,note\na,1,\"{note}\"\nb,2,").map(pair => pair.1) == ["a", "b"]
