@@ -9,6 +9,9 @@
   even if only one seed is missing.
 - **Are the bounds one-sided or two-sided?** Two-sided (Clopper-Pearson): at 95%, each side gets
   2.5%. That stays so when no seeds sprout or all of them do.
+- **Are "01" and "1" the same tray, or "A-1" and "A1" the same lot?** No. Names that a reader can
+  tell apart are different, so a mistyped lot name makes a second lot, with a verdict of its own.
+  So does a look-alike letter from another alphabet.
 
 ## Rules that must always hold
 

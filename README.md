@@ -45,18 +45,43 @@ your lab's own table.
 
 ## How far to trust it
 
-Proved, for every lot, table and level:
+Proved, for any two files and any level:
 
-- A lot gets a retest just when a row covers it and two of its trays differ by more than that row
-  allows. It passes just when a row covers it and no two do. So a lot with no row never passes.
-- The gap and the allowance that go with a verdict never contradict it.
-- The lower bound is the exact binomial bound rounded down to 0.01%, and the upper one is the exact
-  bound rounded up. When no seeds sprout the lower is 0, when all do the upper is 100, and the other
-  is still exact. The search for them always ends.
+- **Reading.** Unless the run is refused, each row that isn't blank becomes one tray or one row of
+  the table, with the names and numbers that stand under its headings.
+- **Gathering.** Every tray counts once, toward the lot that it names, and each lot appears once.
+  Trays that were read are refused just when there are none, one is listed twice, a lot is spelled
+  two ways, or a lot has more than 10^14 seeds.
+- **Verdicts.** A lot gets a retest just when a row covers it and two of its trays differ by more
+  than that row allows. It passes just when a row covers it and no two do. So a lot with no row
+  never passes.
+- **Gaps.** The gap beside a verdict is the lot's own, rounded up to 0.01. The allowance is the
+  covering row's, and the two never contradict the verdict.
+- **Bounds.** The lower bound is the exact binomial bound rounded down to 0.01%, and the upper one
+  is the exact bound rounded up. When no seeds sprout the lower is 0, when all do the upper is 100,
+  and the other is still exact. The search for them always ends.
+- **The report.** It has one row for each lot. The cells hold that lot's own name, counts, rate, gap
+  and allowance, and its bounds at the chosen level, each under the right heading. The verdict reads
+  "pass" just for a pass, "RETEST" just for a retest, and otherwise starts with "NOT COVERED". The
+  summary counts just the passes as within tolerance.
+- **The command.** Once the command line is accepted, it exits with 0 or 1 only after printing the
+  whole report on the two files that were named, and with 0 just when every lot passes. It exits
+  with 2 just when a file is unreadable or refused, and then prints no report.
 
-Only tested: reading the files, gathering trays into lots, putting the results on the page, and the
-exit code. test/model.py checks the built program's figures and verdicts for 900 random lots against
-a separate, slow calculation.
+Those proofs are about runs that end. They don't rule out a crash, which is left to tests and to the
+checks on indexes and arithmetic that are made at run time. They take Stet's libraries as given:
+what counts as a CSV row, how the command line is read, and how cells are lined up on the page.
+
+Only tested:
+
+- That a well-formed file is accepted, and the wording and line number of each mistake.
+- Which names count as two spellings of one, and the check for rows hidden by stray quotes.
+- The order of the lots, the title with its level, the summary's other counts, the words after
+  "NOT COVERED", and that the page has nothing else on it.
+- That a mistake in the command line exits with 2.
+
+test/model.py checks the built program's figures, verdicts, title, summary and exit code for 900
+random lots against a separate, slow calculation.
 
 A lot of 400 seeds takes well under a millisecond, and one of a million under a second. The
 arithmetic is exact, so counts far beyond any real test are slow: a billion seeds can take half a
