@@ -70,6 +70,17 @@ test "lots share neither their trays' labels nor their limit on seeds" {
   expect mistake_in_trays("A,1,{max_seeds - 1},0\nB,1,{max_seeds},0\nA,2,1,0") == "none"
 }
 
+test "ditto marks can't hide a tray, however many commas are between them" {
+  rows = each(
+    "A,3,100,50\nA,4,100,50,\"",
+    "A,3,100,50,dry, cold\nA,4,100,50,\"",
+    ",,\nA,3,100,50,\"",
+    "A,3,100,50,weak, under 1\"",
+  )
+  text = "lot,tray,sown,sprouted,note\nA,1,100,90,mold\nA,2,100,90,\"\n{rows}"
+  expect parse_lots(text) fails Mistake { line: 3, .. }
+}
+
 test "a table's rows are read" {
   expect parse_table(table_header + "4,100,91,92,11\n2,50,0,100,7.5").rows == [
     Row { trays: 4, tray_size: 100, rate_from: 91, rate_to: 92, max_gap: 11 },
