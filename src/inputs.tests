@@ -81,6 +81,37 @@ test "ditto marks can't hide a tray, however many commas are between them" {
   expect parse_lots(text) fails Mistake { line: 3, .. }
 }
 
+// What someone might type in a column of notes, with no thought for CSV's rules.
+table Note  | cells: List<Text> {
+  left_out  | []
+  plain     | ["mold"]
+  comma     | ["dry, cold"]
+  ditto     | ["\""]
+  unclosed  | ["\"dry"]
+  inches    | ["weak, under 1\""]
+  two_lines | ["\"dry,\ncold\""]
+}
+
+fn line_with(note: Note, column: Size, cells: [Text]) -> Text {
+  (cells[..column] + note.cells + cells[column..]).join(",") + "\n"
+}
+
+test "whatever the notes are, every tray counts or the file is refused" {
+  column = each(0..=4)
+  notes = [each(Note.all), each(Note.all), each(Note.all)]
+  var text = line_with(:plain, column, tray_columns)
+  for at, note in notes {
+    text.add(line_with(note, column, ["A", "{at}", "100", "90"]))
+  }
+
+  found = parse_lots(text) catch _ {
+    expect notes.any(note => note is not :plain | :two_lines)
+    return
+  }
+
+  expect found.map(lot => (lot.name, lot.trays.size)) == [("A", 3)]
+}
+
 test "a table's rows are read" {
   expect parse_table(table_header + "4,100,91,92,11\n2,50,0,100,7.5").rows == [
     Row { trays: 4, tray_size: 100, rate_from: 91, rate_to: 92, max_gap: 11 },
