@@ -34,8 +34,8 @@
 - A tray that's listed twice in a lot is refused, and so is a lot whose name is spelled two ways.
   Names that differ only in case, in the kind or number of spaces between words, or in invisible
   characters are taken for one name.
-- A quoted cell that runs over several lines is refused if it has just the commas that whole rows
-  would, since two ditto marks (") would otherwise hide a row. Other cells may run over lines.
+- A quoted cell that runs over several lines is refused if it has enough commas for a row: 3 in the
+  trays file, and 4 in the table. Two ditto marks (") would otherwise hide the rows between them.
 - A trays file with no trays is refused. A table with no rows is accepted, and covers nothing.
 - A table is refused if two rows for the same number and size of trays share a rate.
 - A table's row covers only the rates that it lists. A row for 90 to 94 doesn't also cover 6 to 10.

@@ -55,7 +55,7 @@ pub fn records(text: Str, columns: [Text]) -> List<Record> {
   }
 
   var reader = csv.reader(text, ',')
-  if not next_row(edit reader) {
+  if not next_row(edit reader, columns.size) {
     fail Mistake { line: 1, message: "expected the header {columns.join(",")}" }
   }
 
@@ -67,7 +67,7 @@ pub fn records(text: Str, columns: [Text]) -> List<Record> {
   }
 
   var found = List<Record>()
-  while next_row(edit reader) {
+  while next_row(edit reader, columns.size) {
     // Each row so far has its record, and the reader has just the later ones left.
     invariant every i, record in found { record.is_from(rows[i + 1], rows[0], columns) }
     invariant filled_rows(reader.remaining()) == rows[found.size + 1..]
@@ -110,7 +110,7 @@ fn pick(row: [Text], columns: [Text], positions: [Size]) -> Map<Text, Text> {
 }
 
 // Moves to the next row that isn't blank, and returns false if there's none.
-fn next_row(edit reader: csv.Reader) -> Bool {
+fn next_row(edit reader: csv.Reader, needed_cells: Size) -> Bool {
   proved require is_plain(reader)
   claim is_plain(reader)
   spec ahead = filled_rows((old reader).remaining())
@@ -124,10 +124,10 @@ fn next_row(edit reader: csv.Reader) -> Bool {
 
     has_row = reader.next() catch e { fail Mistake { line: e.line, message: "{e.kind.message()}" } }
     if not has_row { return false }
-    if reader.row.any(cell => hides_rows(cell, reader.row.size)) {
+    if reader.row.any(cell => may_hide_a_row(cell, needed_cells)) {
       fail Mistake {
         line: reader.line,
-        message: "a quoted cell seems to have other rows inside it, so look for a stray quote",
+        message: "a quoted cell may hide rows, so look for a stray quote or join its lines",
       }
     }
 
@@ -136,11 +136,10 @@ fn next_row(edit reader: csv.Reader) -> Bool {
 }
 
 // Two stray quotes in one column, such as ditto marks, make a single cell of all that's between
-// them. That cell has a line break and a whole row's commas for each row that it swallowed.
-fn hides_rows(cell: Str, width: Size) -> Bool {
-  if width < 2 or not cell.has('\n') { return false }
-  commas = cell.count(",")
-  commas % (width - 1) == 0 and 1 <= commas / (width - 1) <= cell.count("\n")
+// them. If that loses a row, the cell has a line break and the commas between the cells that a row
+// needs. It may have any number more, since the rows inside it were never checked.
+fn may_hide_a_row(cell: Str, needed_cells: Size) -> Bool {
+  cell.has('\n') and cell.count(",") + 1 >= needed_cells
 }
 
 fn position_of(column: Str, header: [Text], line: Size) -> Size {

@@ -32,7 +32,7 @@ test "a number has to be whole, and in its range" {
   expect mistake_in("name,n\na,{cell}") == "2: n must be a whole number from 1 to 9, not \"{cell}\""
 }
 
-// To CSV, everything between two ditto marks is one cell, so a tray once went missing this way.
+// To CSV, everything between two ditto marks is one cell, which would lose a tray.
 test "rows that are caught between two stray quotes are refused" {
   rows = each(
     "a,1,\"\nb,2,\"",
@@ -41,14 +41,22 @@ test "rows that are caught between two stray quotes are refused" {
     "a,1,\"dry\nb,2,wet\"",
   )
   expect mistake_in("name,n,note\nz,9,mold\n{rows}")
-    == "3: a quoted cell seems to have other rows inside it, so look for a stray quote"
+    == "3: a quoted cell may hide rows, so look for a stray quote or join its lines"
 }
 
 test "the header can't hide a row either" {
-  expect mistake_in("name,n,\"note\na,1,\"\nb,2,").starts_with("1: a quoted cell seems")
+  expect mistake_in("name,n,\"note\na,1,\"\nb,2,").starts_with("1: a quoted cell may hide")
 }
 
-test "a note may have commas and line breaks" {
-  note = each("dry, cold, dark", "dry\ncold", "dry,\ncold", "dry, cold,\ndark, old, small")
-  expect pairs("name,n,note\na,1,\"{note}\"\nb,2,").map(pair => pair.1) == ["a", "b"]
+test "a note may have line breaks, or commas, or both if it has too few commas for a row" {
+  note = each("dry, cold, dark, old, small", "dry\ncold", "dry,\ncold", "dry, cold,\ndark")
+  expect records("a,b,c,d,note\n1,1,1,1,\"{note}\"\n2,2,2,2,", ["a", "b", "c", "d"]).size == 2
+}
+
+test "a note of several lines is refused once it has a row's commas" {
+  note = each("dry, cold,\ndark, old", "dry, cold,\ndark, old, small")
+  expect records("a,b,c,d,note\n1,1,1,1,\"{note}\"", ["a", "b", "c", "d"]) fails Mistake {
+    line: 2,
+    ..,
+  }
 }
