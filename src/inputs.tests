@@ -60,6 +60,11 @@ test "a name that only looks like an earlier one is refused" {
     == "3: tray \"{name}\" of lot \"L\" is already on line 2"
 }
 
+test "a scanner's control character or a pasted hyphen doesn't make a second lot" {
+  name = each("A-1\u{1d}", "A-1\u{7f}", "A-1\u{2800}", "A\u{2010}1", "A\u{2011}1")
+  expect mistake_in_trays("A-1,1,100,90\n{name},2,100,50").starts_with("3: lot ")
+}
+
 test "names that a reader can tell apart are different lots" {
   names: List<Text> = ["A 1", "A1", "A-1", "A 01", "\u{c4} 1"]
   text = trays_header + names.map(name => "{name},1,9,9\n").join("")
