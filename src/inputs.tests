@@ -1,3 +1,5 @@
+import unicode
+
 const trays_header = "lot,tray,sown,sprouted\n"
 const table_header = "trays,seeds_per_tray,rate_from,rate_to,max_gap\n"
 
@@ -63,6 +65,46 @@ test "a name that only looks like an earlier one is refused" {
 test "a scanner's control character or a pasted hyphen doesn't make a second lot" {
   name = each("A-1\u{1d}", "A-1\u{7f}", "A-1\u{2800}", "A\u{2010}1", "A\u{2011}1")
   expect mistake_in_trays("A-1,1,100,90\n{name},2,100,50").starts_with("3: lot ")
+}
+
+// Every character that has one of these Unicode properties.
+fn chars_with(properties: [Str]) -> List<Char> {
+  var found = List<Char>()
+  for property in properties {
+    ranges = unicode.property_ranges(property) else panic("Unicode has this property")
+    for range in ranges.chunks(2) {
+      for code in range[0]..=range[1] { found.push(Char.of(u32(code)) else panic("a character")) }
+    }
+  }
+
+  found
+}
+
+// The last three are symbols that are drawn as nothing, which no property lists.
+fn unseen_chars() -> List<Char> {
+  chars_with(["Cc", "Cf", "White_Space", "Default_Ignorable_Code_Point"])
+    + "\u{2800}\u{fffc}\u{1d159}".char_list()
+}
+
+// Expects that neither a lot nor a tray can be counted as two by these spellings of its name.
+fn expect_one_name(a: Str, b: Str) {
+  lots = parse_lots(trays_header + "{a},1,9,9\n\"{b}\",2,9,0") catch _ { [] }
+  expect lots.size <= 1
+  expect parse_lots(trays_header + "L,{a},9,9\nL,\"{b}\",9,9") fails Mistake { line: 3, .. }
+}
+
+test "no character that can't be seen makes a second lot, tray or column" {
+  for char in unseen_chars() {
+    expect_one_name("A 1", "{char}A {char}1{char}")
+    expect parse_lots("lot,tray,sown,sprouted,\"sprouted{char}\"\nA,1,9,9,0") fails Mistake {
+      line: 1,
+      ..,
+    }
+  }
+}
+
+test "no kind of dash makes a second lot or tray" {
+  for dash in chars_with(["Dash"]) { expect_one_name("A-1", "A{dash}1") }
 }
 
 test "names that a reader can tell apart are different lots" {
