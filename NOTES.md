@@ -32,8 +32,9 @@
 - A lot that needs a retest, or isn't covered, still gets its rate and bounds.
 - Spaces around a cell, blank rows and the case of column names are ignored.
 - A tray that's listed twice in a lot is refused, and so is a lot whose name is spelled two ways.
-  Names that differ only in case, in the kind or number of spaces between words, or in invisible
-  characters are taken for one name.
+  Names that differ only in case, in the kind or number of spaces between words, in the kind of a
+  dash, or in invisible characters, control characters included, are taken for one name. So are
+  columns' names.
 - A quoted cell that runs over several lines is refused if it has enough commas for a row: 3 in the
   trays file, and 4 in the table. Two ditto marks (") would otherwise hide the rows between them.
 - A trays file with no trays is refused. A table with no rows is accepted, and covers nothing.

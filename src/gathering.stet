@@ -1,23 +1,12 @@
 // Gathers the trays of a file into lots.
 part proofs/gathering
 
-import unicode
 import ./lots { Count, Lot, max_seeds }
+import ./names { key_of }
 import ./sheet { Mistake }
 
 // One row of the trays file.
 pub data Tray { lot: Text, label: Text, count: Count, line: Size }
-
-// Names have the same key if they differ only in case, in the kind or number of spaces between
-// their words, or in characters that can't be seen.
-fn key_of(name: Str) -> Text {
-  var visible = ""
-  for char in name.chars {
-    if not unicode.is_default_ignorable(char) { visible.push_char(char) }
-  }
-
-  unicode.name_key(unicode.words(visible).join(" "))
-}
 
 // The counts of the trays that name this lot, in their order.
 pub spec fn counts_for(name: Str, trays: [Tray]) -> [Count] {
@@ -129,7 +118,7 @@ fn add_tray(edit lot: Lot, tray: Tray) {
 
   // It's not safe to guess whether "a1" is the lot "A1". Either mistake could let a lot pass.
   if tray.lot != lot.name {
-    hint = "case, spaces and hidden characters count"
+    hint = "case, spaces, dashes and hidden characters count"
     fail tray.mistake("lot \"{tray.lot}\" is written \"{lot.name}\" above ({hint})")
   }
 

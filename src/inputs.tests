@@ -49,15 +49,15 @@ test "a repeated tray, a lot that's spelled two ways and an empty file are refus
   expect mistake_in_trays("A,x,9,9\nB,x,9,9\nA,X,9,8")
     == `4: tray "X" of lot "A" is already on line 2`
   expect mistake_in_trays("A,1,9,9\na,2,9,1")
-    == `3: lot "a" is written "A" above (case, spaces and hidden characters count)`
+    == `3: lot "a" is written "A" above (case, spaces, dashes and hidden characters count)`
   expect mistake_in_trays("") == "1: there are no trays"
 }
 
-// Each of these once split a lot in two, and both halves could then pass.
+// Any of these would split a lot in two, and both halves could then pass.
 test "a name that only looks like an earlier one is refused" {
   name = each("A 1\u{200e}", "\u{feff}A 1", "A\u{200b} 1", "A \u{ad} 1", "A\u{a0}1", "A  1")
   expect mistake_in_trays("A 1,1,100,90\n{name},2,100,50")
-    == "3: lot \"{name}\" is written \"A 1\" above (case, spaces and hidden characters count)"
+    == "3: lot \"{name}\" is written \"A 1\" above (case, spaces, dashes and hidden characters count)"
   expect mistake_in_trays("L,A 1,100,90\nL,{name},100,90")
     == "3: tray \"{name}\" of lot \"L\" is already on line 2"
 }

@@ -2,6 +2,7 @@
 import csv
 import unicode
 import ./lots { Seeds }
+import ./names { key_of }
 import ./percent { Hundredths, Percent }
 
 pub data Mistake { line: Size, message: Text }
@@ -15,7 +16,7 @@ spec fn is_blank(cell: [u8]) -> Bool {
 }
 
 spec fn is_heading(cell: [u8], column: Str) -> Bool {
-  any text: Text { text.bytes == cell and unicode.name_key(text) == column }
+  any text: Text { text.bytes == cell and key_of(text) == column }
 }
 
 spec fn are_same_cells(texts: [Text], row: [List<u8>]) -> Bool {
@@ -59,7 +60,7 @@ pub fn records(text: Str, columns: [Text]) -> List<Record> {
     fail Mistake { line: 1, message: "expected the header {columns.join(",")}" }
   }
 
-  header = reader.row.map(name => unicode.name_key(name))
+  header = reader.row.map(name => key_of(name))
   positions = columns.map(column => position_of(column, header, reader.line))
   prove header.size == rows[0].size
   prove every i, column in columns {
