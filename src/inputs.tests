@@ -107,6 +107,11 @@ test "no kind of dash makes a second lot or tray" {
   for dash in chars_with(["Dash"]) { expect_one_name("A-1", "A{dash}1") }
 }
 
+test "a name that only has hidden characters is blank" {
+  expect mistake_in_trays("A,1,100,90\n\u{200b},2,100,50") == "3: lot is blank"
+  expect mistake_in_trays("A,1,100,90\nA,\u{feff},100,90") == "3: tray is blank"
+}
+
 test "names that a reader can tell apart are different lots" {
   names: List<Text> = ["A 1", "A1", "A-1", "A 01", "\u{c4} 1"]
   text = trays_header + names.map(name => "{name},1,9,9\n").join("")
