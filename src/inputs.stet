@@ -1,6 +1,7 @@
 // The formats of the two files: the trays' counts, and the lab's tolerance table.
 import ./gathering { Tray }
 import ./lots { Count, Lot, max_seeds }
+import ./names
 import ./percent
 import ./sheet { Mistake, Record }
 import ./tolerance { Row, Table }
@@ -46,6 +47,9 @@ fn parse_trays(text: Str) -> List<Tray> {
 
 fn parse_tray(record: Record) -> Tray {
   claim if succeeds { is_tray_in(result, record) }
+  claim if succeeds {
+    names.can_be_seen(result.lot) and names.can_be_seen(result.label)
+  }
 
   lot = record.text("lot")
   label = record.text("tray")

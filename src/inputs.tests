@@ -103,6 +103,13 @@ test "no character that can't be seen makes a second lot, tray or column" {
   }
 }
 
+test "no character that can't be seen will do for a name" {
+  for char in unseen_chars() {
+    expect mistake_in_trays("\"{char} {char}\",1,9,9") == "2: lot is blank"
+    expect mistake_in_trays("A,\"{char}\",9,9") == "2: tray is blank"
+  }
+}
+
 test "no kind of dash makes a second lot or tray" {
   for dash in chars_with(["Dash"]) { expect_one_name("A-1", "A{dash}1") }
 }

@@ -18,6 +18,10 @@ pub fn key_of(name: Str) -> Text {
   unicode.name_key(unicode.words(seen).join(" "))
 }
 
+pub fn can_be_seen(name: Str) -> Bool {
+  name.chars.any(char => not is_space(char) and not is_hidden(char))
+}
+
 // U+2800 is the braille cell with no dots.
 fn is_space(char: Char) -> Bool { char.is_space() or char == '\u{2800}' }
 
