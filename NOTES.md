@@ -31,6 +31,7 @@
 - The rate is printed to the nearest 0.01%, halves up. The gap is printed rounded up.
 - A lot that needs a retest, or isn't covered, still gets its rate and bounds.
 - Spaces around a cell, blank rows and the case of column names are ignored.
+- A lot or a tray whose name has nothing visible in it is refused as blank.
 - A tray that's listed twice in a lot is refused, and so is a lot whose name is spelled two ways.
   Names that differ only in case, in the kind or number of spaces between words, in the kind of a
   dash, or in invisible characters, control characters included, are taken for one name. So are

@@ -2,7 +2,7 @@
 import csv
 import unicode
 import ./lots { Seeds }
-import ./names { key_of }
+import ./names { can_be_seen, key_of }
 import ./percent { Hundredths, Percent }
 
 pub data Mistake { line: Size, message: Text }
@@ -174,10 +174,10 @@ pub spec fn Record.has_percent(self, column: Str, value: Percent) -> Bool {
 
 // Returns the cell, which can't be blank.
 pub fn Record.text(self, column: Str) -> Str {
-  claim if succeeds { @has_text(column, result) }
+  claim if succeeds { @has_text(column, result) and can_be_seen(result) }
 
   cell = @cells.get(column) else panic("only columns that were asked for are read")
-  if cell.is_empty() { fail @mistake("{column} is blank") }
+  if not can_be_seen(cell) { fail @mistake("{column} is blank") }
   cell
 }
 
