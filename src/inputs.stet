@@ -31,6 +31,8 @@ pub fn parse_lots(text: Str) -> List<Lot> {
       and gathering.are_lots_of(result, trays)
   }
 
+  claim if parse_trays(text) returns trays { succeeds == gathering.are_usable(trays) }
+
   gathering.gather(parse_trays(text))
 }
 

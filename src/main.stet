@@ -45,6 +45,9 @@ spec fn is_report_for(findings: Report, options: Options) -> Bool {
 
 fn assess(options: Options) -> Report {
   claim if succeeds { is_report_for(result, options) }
+  claim if fails {
+    io.read_text failed or inputs.parse_table failed or inputs.parse_lots failed
+  }
 
   tolerances = load(options.tolerances, inputs.parse_table)
   Report(load(options.trays, inputs.parse_lots), tolerances, options.confidence)
