@@ -3,6 +3,8 @@ import server/scenarios { CommandResult, run_command, start_command, write_file 
 
 const table_text = "trays,seeds_per_tray,rate_from,rate_to,max_gap\n2,5,0,90,20\n"
 const trays_text = "lot,tray,sown,sprouted\nA,1,5,2\nA,2,5,3\n"
+const sample_table: [u8] = embed "../samples/table.csv"
+const sample_trays: [u8] = embed "../samples/trays.csv"
 
 fn with_tool(scene: fn()) {
   scenarios.run(
@@ -39,6 +41,27 @@ test "a retest, or a lot that isn't covered, exits with 1" with scenarios {
     run = run_command("trays -t table")
     expect run.exit_code == 1
     expect run.stdout.lines()[4].contains(verdict)
+  })
+}
+
+test "the samples give the report that the README shows" with scenarios {
+  stdout = """
+    Germination in percent, with exact two-sided 95% confidence bounds
+
+    Lot       Trays  Sown  Sprouted    Rate  Lower   Upper    Gap  Allowed  Verdict
+    Wheat-12      4   400       360   90.00  86.63   92.76   4.00    11.00  pass
+    Oats-7        4   400       351   87.75  84.12   90.80  17.00    14.00  RETEST
+    Rye-3         4   400       400  100.00  99.08  100.00   0.00     5.00  pass
+    Flax-9        4   400         0    0.00   0.00    0.92   0.00     5.00  pass
+    Pea-4         2   100        89   89.00  81.16   94.38      -        -  NOT COVERED: no row for 2 x 50 seeds at 89%
+
+    5 lots: 3 within tolerance, 1 to retest, 1 not covered by the table
+
+    """
+  with_tool(() => {
+    write_file("table", sample_table)
+    write_file("trays", sample_trays)
+    expect run_command("trays -t table") == CommandResult { exit_code: 1, stdout }
   })
 }
 
