@@ -11,7 +11,16 @@
   2.5%. That stays so when no seeds sprout or all of them do.
 - **Are "01" and "1" the same tray, or "A-1" and "A1" the same lot?** No. Names that a reader can
   tell apart are different, so a mistyped lot name makes a second lot, with a verdict of its own.
-  So does a look-alike letter from another alphabet.
+  So does a look-alike letter from another alphabet, a curly apostrophe for a straight one, or a
+  ditto mark that a spreadsheet has saved as a lot's name. If the table covers both halves, a lot
+  that needs a retest can then show as two passes. The alternative is for the lab to give a pattern
+  for its lots' names, or the number of trays that every lot has.
+- **May a note run over several lines?** Yes, unless it has enough commas to be a row (see below).
+  That refuses some real notes, and could miss a row between quotes that are in different columns of
+  rows with cells missing. The alternative is to refuse every line break in a cell.
+- **Should the limit on a lot's size be tighter?** Lots of up to 10^14 seeds are accepted, but a
+  trillion seeds can take so long that the command seems to hang. The alternative is to refuse what
+  no lab could sow, such as more than a million.
 
 ## Rules that must always hold
 

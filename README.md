@@ -48,7 +48,8 @@ your lab's own table.
 Proved, for any two files and any level:
 
 - **Reading.** Unless the run is refused, each row that isn't blank becomes one tray or one row of
-  the table, with the names and numbers that stand under its headings.
+  the table, with the names and numbers that stand under its headings. No lot or tray has a blank
+  name.
 - **Gathering.** Every tray counts once, toward the lot that it names, and each lot appears once.
   Trays that were read are refused just when there are none, one is listed twice, a lot is spelled
   two ways, or a lot has more than 10^14 seeds.
@@ -75,7 +76,8 @@ what counts as a CSV row, how the command line is read, and how cells are lined 
 Only tested:
 
 - That a well-formed file is accepted, and the wording and line number of each mistake.
-- Which names count as two spellings of one, and the check for rows hidden by stray quotes.
+- Which names of lots, trays or columns count as two spellings of one, and which count as blank.
+- The check for rows hidden by stray quotes.
 - The order of the lots, the title with its level, the summary's other counts, the words after
   "NOT COVERED", and that the page has nothing else on it.
 - That a mistake in the command line exits with 2.
@@ -85,4 +87,5 @@ random lots against a separate, slow calculation.
 
 A lot of 400 seeds takes well under a millisecond, and one of a million under a second. The
 arithmetic is exact, so counts far beyond any real test are slow: a billion seeds can take half a
-minute, and trillions can take far longer.
+minute, and trillions can take far longer. Checking the table takes time that grows with the square
+of its length: under 0.1 s for 10,000 rows, but about 17 s for 160,000.
