@@ -12,6 +12,8 @@ const table_columns: List<Text> = ["trays", "seeds_per_tray", "rate_from", "rate
 spec fn is_tray_in(tray: Tray, record: Record) -> Bool {
   record.has_text("lot", tray.lot)
     and record.has_text("tray", tray.label)
+    and names.can_be_seen(tray.lot)
+    and names.can_be_seen(tray.label)
     and record.has_number("sown", tray.count.sown)
     and record.has_number("sprouted", tray.count.sprouted)
 }
@@ -49,9 +51,6 @@ fn parse_trays(text: Str) -> List<Tray> {
 
 fn parse_tray(record: Record) -> Tray {
   claim if succeeds { is_tray_in(result, record) }
-  claim if succeeds {
-    names.can_be_seen(result.lot) and names.can_be_seen(result.label)
-  }
 
   lot = record.text("lot")
   label = record.text("tray")

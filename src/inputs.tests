@@ -88,18 +88,18 @@ fn unseen_chars() -> List<Char> {
 
 // Expects that neither a lot nor a tray can be counted as two by these spellings of its name.
 fn expect_one_name(a: Str, b: Str) {
-  lots = parse_lots(trays_header + "{a},1,9,9\n\"{b}\",2,9,0") catch _ { [] }
-  expect lots.size <= 1
-  expect parse_lots(trays_header + "L,{a},9,9\nL,\"{b}\",9,9") fails Mistake { line: 3, .. }
+  if a != b {
+    expect mistake_in_trays("{a},1,9,9\n\"{b}\",2,9,0").starts_with("3: lot ")
+  }
+
+  expect mistake_in_trays("L,{a},9,9\nL,\"{b}\",9,9").ends_with("is already on line 2")
 }
 
 test "no character that can't be seen makes a second lot, tray or column" {
   for char in unseen_chars() {
     expect_one_name("A 1", "{char}A {char}1{char}")
-    expect parse_lots("lot,tray,sown,sprouted,\"sprouted{char}\"\nA,1,9,9,0") fails Mistake {
-      line: 1,
-      ..,
-    }
+    text = "lot,tray,sown,sprouted,\"sprouted{char}\"\nA,1,9,9,0"
+    expect parse_lots(text) fails Mistake { line: 1, .. }
   }
 }
 
