@@ -1,17 +1,15 @@
 // Gathers the trays of a file into lots.
 part proofs/gathering
 
-import ./lots { Count, Lot, max_seeds }
+import ./lots { Count, Group, Lot, Seeds, max_seeds }
 import ./names { key_of }
 import ./sheet { Mistake }
 
 // One row of the trays file.
 pub data Tray { lot: Text, label: Text, count: Count, line: Size }
 
-// The counts of the trays that name this lot, in their order.
-pub spec fn counts_for(name: Str, trays: [Tray]) -> [Count] {
-  trays.filter(tray => tray.lot == name).map(tray => tray.count)
-}
+// The trays that name this lot, in their order.
+pub spec fn trays_for(name: Str, trays: [Tray]) -> [Tray] { trays.filter(tray => tray.lot == name) }
 
 // Whether every tray counts once, toward its own lot, and nothing else is counted.
 pub spec fn are_lots_of(found: [Lot], trays: [Tray]) -> Bool {
@@ -20,9 +18,9 @@ pub spec fn are_lots_of(found: [Lot], trays: [Tray]) -> Bool {
     every j in 0..i { found[i].name != found[j].name }
   }
 
-  has_each_lot
-    and has_none_twice
-    and every lot in found { lot.trays == counts_for(lot.name, trays) }
+  has_each_lot and has_none_twice and every lot in found {
+    lot.trays.counts == trays_for(lot.name, trays).map(tray => tray.count)
+  }
 }
 
 // Whether two rows are for one tray, or spell one lot in two ways.
@@ -37,7 +35,7 @@ pub spec fn is_free_of_clashes(trays: [Tray]) -> Bool {
 }
 
 pub spec fn seeds_for(name: Str, trays: [Tray]) -> Int {
-  counts_for(name, trays).sum(count => count.sown)
+  trays_for(name, trays).sum(tray => tray.count.sown)
 }
 
 // Whether there are some trays, none of them clash, and no lot is too large to count.
@@ -65,20 +63,28 @@ pub fn gather(trays: [Tray]) -> List<Lot> {
 
   // Otherwise an empty export would look like a run in which every lot passed.
   if trays.is_empty() { fail Mistake { line: 1, message: "there are no trays" } }
-  so_far.lots_by_key.values()
+  so_far.piles.values().map(pile => pile.lot())
 }
 
-// The lots that `trays` make, and the line that each of those trays is on.
+// The trays of one lot that have been read so far, and the number of seeds in them.
+data Pile { name: Text, trays: List<Tray>, sown: Seeds }
+
+// The piles that `trays` make, by the keys of their names, and the line that each of those trays is
+// on.
 type Gathering {
   trays: ProofOnly<List<Tray>> = proof_only([]),
-  lots_by_key: Map<Text, Lot> = Map(),
+  piles: Map<Text, Pile> = Map(),
   tray_lines: Map<(Text, Text), Size> = Map(),
 }
   claim is_free_of_clashes(@trays)
-  claim every key, lot in @lots_by_key { key == key_of(lot.name) }
-  claim every _, lot in @lots_by_key { lot.trays == counts_for(lot.name, @trays) }
+  claim every key, pile in @piles { key == key_of(pile.name) }
+  claim every _, pile in @piles {
+    pile.trays.size > 0
+      and pile.trays == trays_for(pile.name, @trays)
+      and pile.sown == seeds_for(pile.name, @trays)
+  }
   claim every tray in @trays {
-    @lots_by_key.get(key_of(tray.lot)) is some(lot) and lot.name == tray.lot
+    @piles.get(key_of(tray.lot)) is some(pile) and pile.name == tray.lot
   }
   claim every key: (Text, Text) {
     @tray_lines.has(key) == @trays.any(tray => key == (key_of(tray.lot), key_of(tray.label)))
@@ -98,33 +104,36 @@ fn Gathering.add(edit self, tray: Tray) {
   }
 
   proof one_more_tray(@trays, tray)
-  prove if not @lots_by_key.has(lot_key) { counts_for(tray.lot, @trays).size == 0 }
-  if edit @lots_by_key.get(lot_key) is some(lot) {
-    prove lot.total.sown == seeds_for(lot.name, @trays)
-    prove @trays.any(earlier => earlier.lot == lot.name)
-    prove key_of(lot.name) == lot_key
-    prove if lot.name != tray.lot { @trays.any(earlier => clash(tray, earlier)) }
-    add_tray(edit lot, tray)
+  prove if not @piles.has(lot_key) { trays_for(tray.lot, @trays).size == 0 }
+  if edit @piles.get(lot_key) is some(pile) {
+    prove @trays.any(earlier => earlier.lot == pile.name)
+    prove key_of(pile.name) == lot_key
+    prove if pile.name != tray.lot { @trays.any(earlier => clash(tray, earlier)) }
+    pile.add(tray)
   } else {
-    @lots_by_key[lot_key] = Lot(tray.lot, tray.count)
+    @piles[lot_key] = Pile { name: tray.lot, trays: [tray], sown: tray.count.sown }
   }
 
   @tray_lines[tray_key] = tray.line
   @trays = proof_only(@trays + [tray])
 }
 
-fn add_tray(edit lot: Lot, tray: Tray) {
-  claim fails == (tray.lot != old lot.name or old lot.total.sown + tray.count.sown > max_seeds)
+fn Pile.add(edit self, tray: Tray) {
+  claim fails == (tray.lot != old @name or old @sown + tray.count.sown > max_seeds)
 
   // It's not safe to guess whether "a1" is the lot "A1". Either mistake could let a lot pass.
-  if tray.lot != lot.name {
+  if tray.lot != @name {
     hint = "case, spaces, dashes and hidden characters count"
-    fail tray.mistake("lot \"{tray.lot}\" is written \"{lot.name}\" above ({hint})")
+    fail tray.mistake("lot \"{tray.lot}\" is written \"{@name}\" above ({hint})")
   }
 
-  lot.add(tray.count) catch _ {
-    fail tray.mistake("lot \"{tray.lot}\" has more than {max_seeds.with_commas()} seeds")
-  }
+  @sown = Seeds.of(@sown + tray.count.sown)
+    else fail tray.mistake("lot \"{tray.lot}\" has more than {max_seeds.with_commas()} seeds")
+  @trays.push(tray)
+}
+
+fn Pile.lot(self) -> Lot {
+  Lot { name: @name, trays: Group(@trays.map(tray => tray.count)) }
 }
 
 fn Tray.mistake(self, take message: Text) -> Mistake { Mistake { line: @line, message } }

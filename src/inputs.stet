@@ -19,8 +19,8 @@ spec fn is_tray_in(tray: Tray, record: Record) -> Bool {
 }
 
 spec fn is_row_in(row: Row, record: Record) -> Bool {
-  record.has_number("trays", row.trays)
-    and record.has_number("seeds_per_tray", row.tray_size)
+  record.has_number("trays", row.replicates)
+    and record.has_number("seeds_per_tray", row.seeds_each)
     and record.has_number("rate_from", row.rate_from)
     and record.has_number("rate_to", row.rate_to)
     and record.has_percent("max_gap", row.max_gap)
@@ -84,12 +84,12 @@ pub fn parse_table(text: Str) -> Table {
 fn parse_row(record: Record) -> Row {
   claim if succeeds { is_row_in(result, record) }
 
-  trays = record.whole_number("trays", 1, max_seeds)
-  tray_size = record.whole_number("seeds_per_tray", 1, max_seeds)
+  replicates = record.whole_number("trays", 1, max_seeds)
+  seeds_each = record.whole_number("seeds_per_tray", 1, max_seeds)
   rate_from = record.whole_number("rate_from", 0, 100)
   rate_to = record.whole_number("rate_to", rate_from, 100)
   gap = record.text("max_gap")
   max_gap = percent.parse(gap)
     else fail record.mistake("max_gap must be from 0 to 100, with up to 2 decimals, not \"{gap}\"")
-  Row { trays, tray_size, rate_from, rate_to, max_gap }
+  Row { replicates, seeds_each, rate_from, rate_to, max_gap }
 }

@@ -30,7 +30,7 @@ test "every tray counts once, toward its own lot" (drawn: [(LotName, u8, u8)]) {
   found = parse_lots(text)
   expect found.map(lot => lot.name) == names
   for lot in found {
-    expect lot.trays
+    expect lot.trays.counts
       == trays.filter(((name, _)) => name.name == lot.name).map(((_, count)) => count)
   }
 }
@@ -168,13 +168,13 @@ test "whatever the notes are, every tray counts or the file is refused" {
     return
   }
 
-  expect found.map(lot => (lot.name, lot.trays.size)) == [("A", 3)]
+  expect found.map(lot => (lot.name, lot.trays.counts.size)) == [("A", 3)]
 }
 
 test "a table's rows are read" {
   expect parse_table(table_header + "4,100,91,92,11\n2,50,0,100,7.5").rows == [
-    Row { trays: 4, tray_size: 100, rate_from: 91, rate_to: 92, max_gap: 11 },
-    Row { trays: 2, tray_size: 50, rate_from: 0, rate_to: 100, max_gap: 7.5 },
+    Row { replicates: 4, seeds_each: 100, rate_from: 91, rate_to: 92, max_gap: 11 },
+    Row { replicates: 2, seeds_each: 50, rate_from: 0, rate_to: 100, max_gap: 7.5 },
   ]
   expect parse_table(table_header).rows.is_empty()
 }

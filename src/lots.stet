@@ -9,12 +9,13 @@ pub type Seeds = Int where 0 <= it <= max_seeds
 // How many seeds were sown and how many of them sprouted, in one tray or in a whole lot.
 pub data Count { sown: Seeds, sprouted: Seeds } where sown > 0, sprouted <= sown
 
-pub type Lot { pub readonly name: Text, pub readonly trays: List<Count>, pub readonly total: Count }
-  claim @trays.size > 0
-  claim @total.sown == @trays.sum(tray => tray.sown)
-  claim @total.sprouted == @trays.sum(tray => tray.sprouted)
+// Counts that ought to agree with each other, such as those of the trays that were sown together.
+pub type Group { pub readonly counts: List<Count>, pub readonly total: Count }
+  claim @counts.size > 0
+  claim @total.sown == @counts.sum(count => count.sown)
+  claim @total.sprouted == @counts.sum(count => count.sprouted)
 
-pub data TooManySeeds {}
+pub data Lot { name: Text, trays: Group }
 
 pub fn Count.rate(self) -> Percent {
   claim (2 * result.units - 1) * @sown <= 20_000 * @sprouted < (2 * result.units + 1) * @sown
@@ -22,41 +23,36 @@ pub fn Count.rate(self) -> Percent {
   percent.nearest(@sprouted, @sown)
 }
 
-pub fn Lot.new(take name: Text, first_tray: Count) -> Lot {
-  claim result.name == old name and result.trays == [first_tray]
+// The counts come from one lot, so their total is within `max_seeds`.
+pub fn Group.new(take counts: List<Count>) -> Group {
+  require counts.size > 0
+  claim result.counts == old counts
 
-  Lot { name, trays: [first_tray], total: first_tray }
+  sown = counts.sum(count => Int(count.sown))
+  sprouted = counts.sum(count => Int(count.sprouted))
+  Group { counts, total: Count { sown, sprouted } }
 }
 
-pub fn Lot.add(edit self, tray: Count) {
-  claim fails == (old @total.sown + tray.sown > max_seeds)
-  claim @trays == if succeeds { old @trays + [tray] } else { old @trays }
+// Returns the number of seeds sown for each count, or none if they differ.
+pub fn Group.seeds_each(self) -> Seeds? {
+  claim if result is some(size) { @counts.all(count => count.sown == size) }
+  claim if result is none { @counts.any(count => count.sown != @counts[0].sown) }
 
-  sown = Seeds.of(@total.sown + tray.sown) else fail TooManySeeds {}
-  @total = Count { sown, sprouted: @total.sprouted + tray.sprouted }
-  @trays.push(tray)
+  size = @counts[0].sown
+  if @counts.all(count => count.sown == size) { size } else { none }
 }
 
-// Returns the number of seeds sown in each tray, or none if the trays differ in size.
-pub fn Lot.tray_size(self) -> Seeds? {
-  claim if result is some(size) { @trays.all(tray => tray.sown == size) }
-  claim if result is none { @trays.any(tray => tray.sown != @trays[0].sown) }
-
-  size = @trays[0].sown
-  if @trays.all(tray => tray.sown == size) { size } else { none }
-}
-
-// Returns how many more seeds sprouted in the tray with the most than in the one with the fewest.
-pub fn Lot.spread(self) -> Seeds {
-  claim every a in @trays {
-    every b in @trays { a.sprouted - b.sprouted <= result }
+// Returns how many more seeds sprouted in the highest count than in the lowest.
+pub fn Group.spread(self) -> Seeds {
+  claim every a in @counts {
+    every b in @counts { a.sprouted - b.sprouted <= result }
   }
 
-  claim any a in @trays {
-    any b in @trays { a.sprouted - b.sprouted == result }
+  claim any a in @counts {
+    any b in @counts { a.sprouted - b.sprouted == result }
   }
 
-  best = @trays.max_by(tray => tray.sprouted) else panic("a lot has a tray")
-  worst = @trays.min_by(tray => tray.sprouted) else panic("a lot has a tray")
+  best = @counts.max_by(count => count.sprouted) else panic("a group has a count")
+  worst = @counts.min_by(count => count.sprouted) else panic("a group has a count")
   best.sprouted - worst.sprouted
 }

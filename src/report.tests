@@ -2,13 +2,20 @@ import ./samples { lot_of }
 
 fn lenient_table() -> Table {
   var tolerances = Table()
-  tolerances.add(tolerance.Row { trays: 2, tray_size: 5, rate_from: 0, rate_to: 90, max_gap: 20 })
+  tolerances.add(tolerance.Row {
+    replicates: 2,
+    seeds_each: 5,
+    rate_from: 0,
+    rate_to: 90,
+    max_gap: 20,
+  })
+
   tolerances
 }
 
 test "each lot has a line, and the verdicts are counted" {
-  var uneven = lot_of(5, [0])
-  uneven.add(Count { sown: 4, sprouted: 0 })
+  trays = lots.Group([Count { sown: 5, sprouted: 0 }, Count { sown: 4, sprouted: 0 }])
+  uneven = Lot { name: "A", trays }
   tested = [lot_of(5, [2, 3]), lot_of(5, [1, 4]), lot_of(5, [5, 5]), uneven]
   expect Report(tested, lenient_table(), 95).text() == """
     Germination in percent, with exact two-sided 95% confidence bounds
@@ -32,7 +39,7 @@ test "one lot that doesn't pass is enough to spoil a run" {
 }
 
 test "a lot's name can't forge a line or hide its verdict" {
-  lot = Lot("A  pass\n\u{1b}[8m", Count { sown: 5, sprouted: 5 })
+  lot = Lot { ..lot_of(5, [5]), name: "A  pass\n\u{1b}[8m" }
   text = Report([lot], lenient_table(), 99.5).text()
   expect text.lines().size == 6
   expect not text.contains("\u{1b}")

@@ -1,9 +1,11 @@
 // Helpers that several modules' tests share.
-import ./lots { Count, Lot, Seeds }
+import ./lots { Count, Group, Lot, Seeds }
 
-// Returns a lot whose trays all have `size` seeds.
+// Returns trays that all have `size` seeds.
+pub fn group_of(size: Seeds, sprouted: [Int]) -> Group {
+  Group(sprouted.map(each_count => Count { sown: size, sprouted: each_count }))
+}
+
 pub fn lot_of(size: Seeds, sprouted: [Int]) -> Lot {
-  var lot = Lot("A", Count { sown: size, sprouted: sprouted[0] })
-  for each_count in sprouted[1..] { lot.add(Count { sown: size, sprouted: each_count }) }
-  lot
+  Lot { name: "A", trays: group_of(size, sprouted) }
 }

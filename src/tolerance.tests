@@ -1,7 +1,7 @@
-import ./samples { lot_of }
+import ./samples { group_of }
 
 fn row_of(rate_from: WholePercent, rate_to: WholePercent, max_gap: Percent) -> Row {
-  Row { trays: 4, tray_size: 100, rate_from, rate_to, max_gap }
+  Row { replicates: 4, seeds_each: 100, rate_from, rate_to, max_gap }
 }
 
 fn table_of(rows: [Row]) -> Table {
@@ -16,45 +16,47 @@ fn sample() -> Table {
 }
 
 test "a gap that equals the allowance passes, and one more seed needs a retest" {
-  expect sample().judge(lot_of(100, [84, 96, 90, 90])) == :pass(Comparison { gap: 12, allowed: 12 })
-  expect sample().judge(lot_of(100, [83, 96, 90, 90]))
+  expect sample().judge(group_of(100, [84, 96, 90, 90]))
+    == :pass(Comparison { gap: 12, allowed: 12 })
+  expect sample().judge(group_of(100, [83, 96, 90, 90]))
     == :retest(Comparison { gap: 13, allowed: 12 })
 }
 
 test "the average is rounded to a whole percent, and a half goes up" {
-  expect sample().judge(lot_of(100, [87, 98, 92, 92])) == :pass(Comparison { gap: 11, allowed: 11 })
-  expect sample().judge(lot_of(100, [87, 98, 92, 93]))
+  expect sample().judge(group_of(100, [87, 98, 92, 92]))
+    == :pass(Comparison { gap: 11, allowed: 11 })
+  expect sample().judge(group_of(100, [87, 98, 92, 93]))
     == :retest(Comparison { gap: 11, allowed: 10 })
-  expect sample().judge(lot_of(100, [88, 88, 89, 89])) is :pass(_)
-  expect sample().judge(lot_of(100, [94, 94, 95, 95]))
-    == :not_covered(:no_row(Lookup { trays: 4, tray_size: 100, average: 95 }))
+  expect sample().judge(group_of(100, [88, 88, 89, 89])) is :pass(_)
+  expect sample().judge(group_of(100, [94, 94, 95, 95]))
+    == :not_covered(:no_row(Lookup { replicates: 4, seeds_each: 100, average: 95 }))
 }
 
 test "a gap that's only a sliver too wide needs a retest" {
-  thirds = table_of([Row { trays: 2, tray_size: 3, rate_from: 0, rate_to: 100, max_gap: 33.33 }])
-  expect thirds.judge(lot_of(3, [1, 2])) == :retest(Comparison { gap: 33.34, allowed: 33.33 })
+  thirds =
+    table_of([Row { replicates: 2, seeds_each: 3, rate_from: 0, rate_to: 100, max_gap: 33.33 }])
+  expect thirds.judge(group_of(3, [1, 2])) == :retest(Comparison { gap: 33.34, allowed: 33.33 })
 }
 
 test "trays that agree perfectly don't pass without a row" {
-  expect Table().judge(lot_of(100, [90, 90, 90, 90])) is :not_covered(_)
-  expect sample().judge(lot_of(100, [90, 90, 90])) is :not_covered(_)
-  expect sample().judge(lot_of(100, [90])) is :not_covered(_)
-  expect sample().judge(lot_of(50, [45, 45, 45, 45])) is :not_covered(_)
-  expect sample().judge(lot_of(100, [0, 0, 0, 0])) is :not_covered(_)
-  expect sample().judge(lot_of(100, [100, 100, 100, 100])) is :not_covered(_)
+  expect Table().judge(group_of(100, [90, 90, 90, 90])) is :not_covered(_)
+  expect sample().judge(group_of(100, [90, 90, 90])) is :not_covered(_)
+  expect sample().judge(group_of(100, [90])) is :not_covered(_)
+  expect sample().judge(group_of(50, [45, 45, 45, 45])) is :not_covered(_)
+  expect sample().judge(group_of(100, [0, 0, 0, 0])) is :not_covered(_)
+  expect sample().judge(group_of(100, [100, 100, 100, 100])) is :not_covered(_)
 }
 
 test "trays of different sizes aren't covered" {
-  var lot = lot_of(100, [90, 90, 90])
-  lot.add(Count { sown: 99, sprouted: 90 })
-  expect sample().judge(lot) == :not_covered(:unequal_trays)
+  trays = Group(group_of(100, [90, 90, 90]).counts + [Count { sown: 99, sprouted: 90 }])
+  expect sample().judge(trays) == :not_covered(:unequal_sizes)
 }
 
 test "a row is refused if it shares a rate with another for the same trays" {
   var rows = sample()
   expect rows.add(row_of(80, 89, 14)) fails Overlap { earlier: 1 }
   rows.add(row_of(80, 88, 14))
-  rows.add(Row { ..row_of(80, 94, 14), trays: 3 })
-  rows.add(Row { ..row_of(80, 94, 14), tray_size: 50 })
+  rows.add(Row { ..row_of(80, 94, 14), replicates: 3 })
+  rows.add(Row { ..row_of(80, 94, 14), seeds_each: 50 })
   expect rows.rows.size == 6
 }

@@ -1,10 +1,10 @@
 part of gathering
 
-// A tray adds its count to its own lot, and to no other.
+// A tray is added to its own lot, and to no other.
 proof fn one_more_tray(trays: [Tray], tray: Tray) {
-  claim counts_for(tray.lot, trays + [tray]) == counts_for(tray.lot, trays) + [tray.count]
+  claim trays_for(tray.lot, trays + [tray]) == trays_for(tray.lot, trays) + [tray]
   claim every name: Text {
-    if name != tray.lot { counts_for(name, trays + [tray]) == counts_for(name, trays) }
+    if name != tray.lot { trays_for(name, trays + [tray]) == trays_for(name, trays) }
   }
 }
 
