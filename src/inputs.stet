@@ -1,4 +1,4 @@
-// The formats of the two files: the trays' counts, and the lab's tolerance table.
+// The formats of the files: the trays' counts, and the lab's two tolerance tables.
 import ./gathering { Tray }
 import ./lots { Count, Lot, max_seeds }
 import ./names
@@ -7,7 +7,16 @@ import ./sheet { Mistake, Record }
 import ./tolerance { Row, Table }
 
 const tray_columns: List<Text> = ["lot", "tray", "sown", "sprouted"]
-const table_columns: List<Text> = ["trays", "seeds_per_tray", "rate_from", "rate_to", "max_gap"]
+
+// What a table compares, which decides the names of its first two columns.
+pub table Compared | number_column: Str | size_column: Str {
+  trays            | "trays"            | "seeds_per_tray"
+  tests            | "tests"            | "seeds_per_test"
+}
+
+fn Compared.columns(self) -> List<Text> {
+  [@number_column, @size_column, "rate_from", "rate_to", "max_gap"]
+}
 
 spec fn is_tray_in(tray: Tray, record: Record) -> Bool {
   record.has_text("lot", tray.lot)
@@ -18,9 +27,9 @@ spec fn is_tray_in(tray: Tray, record: Record) -> Bool {
     and record.has_number("sprouted", tray.count.sprouted)
 }
 
-spec fn is_row_in(row: Row, record: Record) -> Bool {
-  record.has_number("trays", row.replicates)
-    and record.has_number("seeds_per_tray", row.seeds_each)
+spec fn is_row_in(row: Row, record: Record, compared: Compared) -> Bool {
+  record.has_number(compared.number_column, row.replicates)
+    and record.has_number(compared.size_column, row.seeds_each)
     and record.has_number("rate_from", row.rate_from)
     and record.has_number("rate_to", row.rate_to)
     and record.has_percent("max_gap", row.max_gap)
@@ -59,20 +68,20 @@ fn parse_tray(record: Record) -> Tray {
   Tray { lot, label, count: Count { sown, sprouted }, line: record.line }
 }
 
-pub fn parse_table(text: Str) -> Table {
+pub fn parse_table(text: Str, compared: Compared) -> Table {
   // The table has the file's rows, and no others.
   claim if succeeds {
-    sheet.records(text, table_columns) returns listed
+    sheet.records(text, compared.columns()) returns listed
       and result.rows.size == listed.size
-      and every i, row in result.rows { is_row_in(row, listed[i]) }
+      and every i, row in result.rows { is_row_in(row, listed[i], compared) }
   }
 
-  records = sheet.records(text, table_columns)
+  records = sheet.records(text, compared.columns())
   var tolerances = Table()
   for at, record in records {
     invariant tolerances.rows.size == at
 
-    row = parse_row(record)
+    row = parse_row(record, compared)
     tolerances.add(row) catch overlap {
       fail record.mistake("its rates overlap those on line {records[overlap.earlier].line}")
     }
@@ -81,11 +90,11 @@ pub fn parse_table(text: Str) -> Table {
   tolerances
 }
 
-fn parse_row(record: Record) -> Row {
-  claim if succeeds { is_row_in(result, record) }
+fn parse_row(record: Record, compared: Compared) -> Row {
+  claim if succeeds { is_row_in(result, record, compared) }
 
-  replicates = record.whole_number("trays", 1, max_seeds)
-  seeds_each = record.whole_number("seeds_per_tray", 1, max_seeds)
+  replicates = record.whole_number(compared.number_column, 1, max_seeds)
+  seeds_each = record.whole_number(compared.size_column, 1, max_seeds)
   rate_from = record.whole_number("rate_from", 0, 100)
   rate_to = record.whole_number("rate_to", rate_from, 100)
   gap = record.text("max_gap")

@@ -9,7 +9,7 @@ fn mistake_in_trays(rows: Str) -> Text {
 }
 
 fn mistake_in_table(rows: Str) -> Text {
-  _ = parse_table(table_header + rows) catch e { return "{e.line}: {e.message}" }
+  _ = parse_table(table_header + rows, :trays) catch e { return "{e.line}: {e.message}" }
   "none"
 }
 
@@ -172,11 +172,11 @@ test "whatever the notes are, every tray counts or the file is refused" {
 }
 
 test "a table's rows are read" {
-  expect parse_table(table_header + "4,100,91,92,11\n2,50,0,100,7.5").rows == [
+  expect parse_table(table_header + "4,100,91,92,11\n2,50,0,100,7.5", :trays).rows == [
     Row { replicates: 4, seeds_each: 100, rate_from: 91, rate_to: 92, max_gap: 11 },
     Row { replicates: 2, seeds_each: 50, rate_from: 0, rate_to: 100, max_gap: 7.5 },
   ]
-  expect parse_table(table_header).rows.is_empty()
+  expect parse_table(table_header, :trays).rows.is_empty()
 }
 
 test "a table that's ambiguous or out of range is refused" {
@@ -188,4 +188,14 @@ test "a table that's ambiguous or out of range is refused" {
   expect mistake_in_table("4,100,90.5,92,11").starts_with("2: rate_from must be")
   expect mistake_in_table("4,100,91,92,{each("-1", "100.01", "1.005", "5%")}")
     .starts_with("2: max_gap must be")
+}
+
+test "the table for comparing tests has its own headings, and the same checks" {
+  header = "tests,seeds_per_test,rate_from,rate_to,max_gap\n"
+  expect parse_table(header + "3,400,90,100,4.5", :tests).rows
+    == [Row { replicates: 3, seeds_each: 400, rate_from: 90, rate_to: 100, max_gap: 4.5 }]
+  expect parse_table(header + "2,400,80,90,5\n2,400,90,100,4", :tests) fails Mistake { line: 3, .. }
+  expect parse_table(header + "2,0,80,90,5", :tests) fails Mistake { line: 2, .. }
+  expect parse_table(table_header, :tests) fails Mistake { line: 1, .. }
+  expect parse_table(header, :trays) fails Mistake { line: 1, .. }
 }

@@ -1,6 +1,6 @@
-// germcheck TRAYS --table TABLE [--confidence PERCENT]
+// germcheck TRAYS --table TABLE [--between TABLE] [--confidence PERCENT]
 //
-// Both files are read and checked in full before anything is printed.
+// All the files are read and checked in full before anything is printed.
 import cli
 import io
 import system
@@ -14,11 +14,15 @@ import ./sheet { Mistake }
 data Options {
   trays: cli.File,  // CSV with the columns lot, tray, sown, sprouted
   tolerances: cli.File,  // CSV with the columns trays, seeds_per_tray, rate_from, rate_to, max_gap
+  between: cli.File?,  // CSV with the columns tests, seeds_per_test, rate_from, rate_to, max_gap
   confidence: Level = 95,  // the confidence level, in percent
 }
 
 Options is cli.Cli {
-  trays as "TRAYS", tolerances as "-t --table TABLE", confidence as "-c --confidence PERCENT"
+  trays as "TRAYS"
+  tolerances as "-t --table TABLE"
+  between as "--between TABLE"
+  confidence as "-c --confidence PERCENT"
 }
 
 data BadInput { message: Text }
@@ -37,7 +41,7 @@ spec fn is_report_for(findings: Report, options: Options) -> Bool {
       trays_path == options.trays.path()
         and table_path == options.tolerances.path()
         and inputs.parse_lots(trays_text) returns tested
-        and inputs.parse_table(table_text) returns tolerances
+        and inputs.parse_table(table_text, :trays) returns tolerances
         and findings.is_about(tested, tolerances, options.confidence)
     }
   }
@@ -49,7 +53,8 @@ fn assess(options: Options) -> Report {
     io.read_text failed or inputs.parse_table failed or inputs.parse_lots failed
   }
 
-  tolerances = load(options.tolerances, inputs.parse_table)
+  tolerances = load(options.tolerances, text => inputs.parse_table(text, :trays))
+  if options.between is some(file) { _ = load(file, text => inputs.parse_table(text, :tests)) }
   Report(load(options.trays, inputs.parse_lots), tolerances, options.confidence)
 }
 

@@ -2,6 +2,7 @@
 import server/scenarios { CommandResult, run_command, start_command, write_file }
 
 const table_text = "trays,seeds_per_tray,rate_from,rate_to,max_gap\n2,5,0,90,20\n"
+const between_text = "tests,seeds_per_test,rate_from,rate_to,max_gap\n2,10,0,90,20\n"
 const trays_text = "lot,tray,sown,sprouted\nA,1,5,2\nA,2,5,3\n"
 const sample_table: [u8] = embed "../samples/table.csv"
 const sample_trays: [u8] = embed "../samples/trays.csv"
@@ -10,7 +11,7 @@ fn with_tool(scene: fn()) {
   scenarios.run(
     main,
     autostart: false,
-    files: [("table", table_text), ("trays", trays_text)],
+    files: [("table", table_text), ("between", between_text), ("trays", trays_text)],
     scene,
   )
 }
@@ -88,6 +89,18 @@ test "a mistake in either file is named, and no lot gets a verdict" with scenari
     expect run_command("table -t trays")
       == refusal("trays: line 1: the header has no column named trays")
     expect run_command("trays -t gone") == refusal("gone: no such file or folder")
+  })
+}
+
+test "the table for comparing tests is checked even if no lot needs it" with scenarios {
+  with_tool(() => {
+    expect run_command("trays -t table --between between") == run_command("trays -t table")
+    write_file("bad", between_text + "2,10,90,100,5")
+    expect run_command("trays -t table --between bad")
+      == refusal("bad: line 3: its rates overlap those on line 2")
+    expect run_command("trays -t table --between table")
+      == refusal("table: line 1: the header has no column named tests")
+    expect run_command("trays -t table --between gone") == refusal("gone: no such file or folder")
   })
 }
 
