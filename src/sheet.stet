@@ -1,4 +1,4 @@
-// Reads the CSV that both input files are written in, and says where it's wrong.
+// Reads the CSV that all the input files are written in, and says where it's wrong.
 import csv
 import unicode
 import ./lots { Seeds }
@@ -41,18 +41,36 @@ pub spec fn Record.is_from(self, row: [List<u8>], header: [List<u8>], columns: [
   }
 }
 
+// Whether the record has a cell for just those of `optional` that are in the header, and each is
+// the cell of `row` that's under that heading.
+pub spec fn Record.has_optional(
+  self,
+  row: [List<u8>],
+  header: [List<u8>],
+  optional: [Text],
+) -> Bool {
+  every column in optional {
+    if header.any(cell => is_heading(cell, column)) {
+      @is_from(row, header, [column])
+    } else {
+      not @has(column)
+    }
+  }
+}
+
 spec fn is_plain(reader: csv.Reader) -> Bool {
   reader.separator_byte() == ',' and not reader.is_exact()
 }
 
 // Returns the rows under the header, apart from blank ones. The header may have the `columns` in
-// any order and any case, and others beside them.
-pub fn records(text: Str, columns: [Text]) -> List<Record> {
+// any order and any case, and others beside them. Those in `optional` are read if it has them.
+pub fn records(text: Str, columns: [Text], optional: [Text] = []) -> List<Record> {
   // No row is lost or repeated, and no cell is taken from another row or column.
   spec rows = filled_rows(csv.without_bom(text, true))
   claim if succeeds {
     rows.size == result.size + 1
       and every i, record in result { record.is_from(rows[i + 1], rows[0], columns) }
+      and every i, record in result { record.has_optional(rows[i + 1], rows[0], optional) }
   }
 
   var reader = csv.reader(text, ',')
@@ -61,9 +79,10 @@ pub fn records(text: Str, columns: [Text]) -> List<Record> {
   }
 
   header = reader.row.map(name => key_of(name))
-  positions = columns.map(column => position_of(column, header, reader.line))
+  present = columns + optional.filter(column => header.has(column))
+  positions = present.map(column => position_of(column, header, reader.line))
   prove header.size == rows[0].size
-  prove every i, column in columns {
+  prove every i, column in present {
     positions[i] < header.size and is_heading(rows[0][positions[i]], column)
   }
 
@@ -71,6 +90,7 @@ pub fn records(text: Str, columns: [Text]) -> List<Record> {
   while next_row(edit reader, columns.size) {
     // Each row so far has its record, and the reader has just the later ones left.
     invariant every i, record in found { record.is_from(rows[i + 1], rows[0], columns) }
+    invariant every i, record in found { record.has_optional(rows[i + 1], rows[0], optional) }
     invariant filled_rows(reader.remaining()) == rows[found.size + 1..]
 
     if reader.row.size != header.size {
@@ -80,9 +100,9 @@ pub fn records(text: Str, columns: [Text]) -> List<Record> {
       }
     }
 
-    record = Record { line: reader.line, cells: pick(reader.row, columns, positions) }
+    record = Record { line: reader.line, cells: pick(reader.row, present, positions) }
     prove are_same_cells(reader.row, rows[found.size + 1])
-    prove every column in columns {
+    prove every column in present {
       any at in 0..header.size {
         is_heading(rows[0][at], column) and record.has_trimmed(column, rows[found.size + 1][at])
       }
@@ -97,6 +117,7 @@ pub fn records(text: Str, columns: [Text]) -> List<Record> {
 // Returns the trimmed cell at each column's position.
 fn pick(row: [Text], columns: [Text], positions: [Size]) -> Map<Text, Text> {
   require positions.size == columns.size
+  claim every column, _ in result { columns.has(column) }
   claim every column in columns {
     any i in 0..columns.size {
       columns[i] == column
@@ -156,6 +177,8 @@ fn position_of(column: Str, header: [Text], line: Size) -> Size {
 }
 
 pub fn Record.mistake(self, take message: Text) -> Mistake { Mistake { line: @line, message } }
+
+pub fn Record.has(self, column: Str) -> Bool { @cells.has(column) }
 
 // Whether the cell in `column` is this text.
 pub spec fn Record.has_text(self, column: Str, text: Str) -> Bool {

@@ -19,6 +19,16 @@ test "a header has each column once" {
   expect mistake_in("name,n,N") == "1: the header has more than one column named n"
 }
 
+test "an optional column is read if it's there, and can't be there twice" {
+  expect records("N ,name\n7,a", ["name"], ["n"]).map(row => row.whole_number("n", 1, 9)) == [7]
+  expect records("n,name\n,a", ["name"], ["n"]).map(row => row.has("n")) == [true]
+  expect records("name\na", ["name"], ["n"]).map(row => row.has("n")) == [false]
+  expect records("name,n,N", ["name"], ["n"]) fails Mistake {
+    line: 1,
+    message: "the header has more than one column named n",
+  }
+}
+
 test "a bad row is reported with its line" {
   expect mistake_in("name,n\na,1\nb") == "3: expected 2 cells, as in the header, but found 1"
   expect mistake_in("name,n\na,1,5") == "2: expected 2 cells, as in the header, but found 3"
