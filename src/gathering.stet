@@ -1,7 +1,7 @@
 // Gathers the trays of a file into lots.
 part proofs/gathering
 
-import ./lots { Count, Group, Lot, Seeds, max_seeds }
+import ./lots { Count, Group, Lot, Seeds, Test, max_seeds }
 import ./names { key_of }
 import ./sheet { Mistake }
 
@@ -19,7 +19,7 @@ pub spec fn are_lots_of(found: [Lot], trays: [Tray]) -> Bool {
   }
 
   has_each_lot and has_none_twice and every lot in found {
-    lot.trays.counts == trays_for(lot.name, trays).map(tray => tray.count)
+    lot.latest().trays.counts == trays_for(lot.name, trays).map(tray => tray.count)
   }
 }
 
@@ -133,7 +133,7 @@ fn Pile.add(edit self, tray: Tray) {
 }
 
 fn Pile.lot(self) -> Lot {
-  Lot { name: @name, trays: Group(@trays.map(tray => tray.count)) }
+  Lot { name: @name, tests: [Test { number: 1, trays: Group(@trays.map(tray => tray.count)) }] }
 }
 
 fn Tray.mistake(self, take message: Text) -> Mistake { Mistake { line: @line, message } }

@@ -30,7 +30,7 @@ test "every tray counts once, toward its own lot" (drawn: [(LotName, u8, u8)]) {
   found = parse_lots(text)
   expect found.map(lot => lot.name) == names
   for lot in found {
-    expect lot.trays.counts
+    expect lot.latest().trays.counts
       == trays.filter(((name, _)) => name.name == lot.name).map(((_, count)) => count)
   }
 }
@@ -168,7 +168,7 @@ test "whatever the notes are, every tray counts or the file is refused" {
     return
   }
 
-  expect found.map(lot => (lot.name, lot.trays.counts.size)) == [("A", 3)]
+  expect found.map(lot => (lot.name, lot.latest().trays.counts.size)) == [("A", 3)]
 }
 
 test "a table's rows are read" {

@@ -1,4 +1,4 @@
-// A lot of seed, and the trays that were sown from it.
+// A lot of seed, its tests, and the trays that were sown for each.
 import ./percent { Percent }
 
 // This is no rule of the lab's. It keeps a count times `percent.whole` inside an Int.
@@ -6,16 +6,26 @@ pub const max_seeds = 100_000_000_000_000
 
 pub type Seeds = Int where 0 <= it <= max_seeds
 
-// How many seeds were sown and how many of them sprouted, in one tray or in a whole lot.
+// How many seeds were sown and how many of them sprouted, in one tray or in several together.
 pub data Count { sown: Seeds, sprouted: Seeds } where sown > 0, sprouted <= sown
 
-// Counts that ought to agree with each other, such as those of the trays that were sown together.
+// Counts that ought to agree with each other, which are one test's trays or several tests' totals.
 pub type Group { pub readonly counts: List<Count>, pub readonly total: Count }
   claim @counts.size > 0
   claim @total.sown == @counts.sum(count => count.sown)
   claim @total.sprouted == @counts.sum(count => count.sprouted)
 
-pub data Lot { name: Text, trays: Group }
+pub const max_tests = 9
+
+pub type TestNumber = Int where 1 <= it <= max_tests
+
+pub data Test { number: TestNumber, trays: Group }
+
+// The tests count up from 1, with none missing.
+pub data Lot { name: Text, tests: List<Test> }
+  where 1 <= tests.size <= max_tests, every at, test in tests { test.number == at + 1 }
+
+pub fn Lot.latest(self) -> read Test { @tests[@tests.size - 1] }
 
 pub fn Count.rate(self) -> Percent {
   claim (2 * result.units - 1) * @sown <= 20_000 * @sprouted < (2 * result.units + 1) * @sown

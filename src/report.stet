@@ -23,35 +23,36 @@ pub spec fn Report.is_about(self, tested: [Lot], tolerances: Table, level: Level
   @level == level and @findings.size == tested.size and every i, lot in tested {
     finding = @findings[i]
     finding.name == lot.name
-      and finding.trays == lot.trays.counts.size
-      and finding.total == lot.trays.total
-      and finding.bounds == bounds.of(lot.trays.total, level)
-      and finding.verdict == tolerances.judge(lot.trays)
-      and (finding.verdict is :pass(_)) == tolerances.allows(lot.trays.counts)
-      and (finding.verdict is :retest(_)) == tolerances.demands_retest(lot.trays.counts)
+      and finding.trays == lot.latest().trays.counts.size
+      and finding.total == lot.latest().trays.total
+      and finding.bounds == bounds.of(lot.latest().trays.total, level)
+      and finding.verdict == tolerances.judge(lot.latest().trays)
+      and (finding.verdict is :pass(_)) == tolerances.allows(lot.latest().trays.counts)
+      and (finding.verdict is :retest(_)) == tolerances.demands_retest(lot.latest().trays.counts)
   }
 }
 
 pub fn Report.new(tested: [Lot], tolerances: Table, level: Level) -> Report {
   claim result.is_about(tested, tolerances, level)
-  claim result.all_pass() == tested.all(lot => tolerances.allows(lot.trays.counts))
+  claim result.all_pass() == tested.all(lot => tolerances.allows(lot.latest().trays.counts))
 
   // The word that a technician reads is the one that the table gives that lot.
   claim every i, lot in tested {
     row = result.rows()[i + 1]
     row[0] == lot.name
-      and (row[9] == "pass") == tolerances.allows(lot.trays.counts)
-      and (row[9] == "RETEST") == tolerances.demands_retest(lot.trays.counts)
-      and row[9].starts_with("NOT COVERED")
-        == not tolerances.rows.any(each_row => tolerance.covers(each_row, lot.trays.counts))
+      and (row[9] == "pass") == tolerances.allows(lot.latest().trays.counts)
+      and (row[9] == "RETEST") == tolerances.demands_retest(lot.latest().trays.counts)
+      and row[9].starts_with("NOT COVERED") == not tolerances.rows.any(
+        each_row => tolerance.covers(each_row, lot.latest().trays.counts)
+      )
   }
 
   findings = tested.map(lot => Finding {
     name: lot.name,
-    trays: lot.trays.counts.size,
-    total: lot.trays.total,
-    bounds: bounds.of(lot.trays.total, level),
-    verdict: tolerances.judge(lot.trays),
+    trays: lot.latest().trays.counts.size,
+    total: lot.latest().trays.total,
+    bounds: bounds.of(lot.latest().trays.total, level),
+    verdict: tolerances.judge(lot.latest().trays),
   })
 
   Report { level, findings }

@@ -15,7 +15,7 @@ fn lenient_table() -> Table {
 
 test "each lot has a line, and the verdicts are counted" {
   trays = lots.Group([Count { sown: 5, sprouted: 0 }, Count { sown: 4, sprouted: 0 }])
-  uneven = Lot { name: "A", trays }
+  uneven = samples.lot_with([trays])
   tested = [lot_of(5, [2, 3]), lot_of(5, [1, 4]), lot_of(5, [5, 5]), uneven]
   expect Report(tested, lenient_table(), 95).text() == """
     Germination in percent, with exact two-sided 95% confidence bounds

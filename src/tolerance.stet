@@ -52,6 +52,10 @@ pub spec fn agree(row: Row, counts: [Count]) -> Bool {
   }
 }
 
+pub spec fn Table.has_row_for(self, counts: [Count]) -> Bool {
+  @rows.any(row => covers(row, counts))
+}
+
 // Whether a row covers the counts, and they agree as well as that row asks.
 pub spec fn Table.allows(self, counts: [Count]) -> Bool {
   @rows.any(row => covers(row, counts) and agree(row, counts))
@@ -90,6 +94,18 @@ pub spec fn is_true_of(reason: Uncovered, counts: [Count]) -> Bool {
   }
 }
 
+// Whether `verdict` is the table's on these counts, with true figures or a true reason.
+pub spec fn Table.gives(self, verdict: Verdict, counts: [Count]) -> Bool {
+  (verdict is :pass(_)) == @allows(counts)
+    and (verdict is :retest(_)) == @demands_retest(counts)
+    and match verdict {
+      :pass(shown) | :retest(shown) => is_gap_of(shown.gap, counts)
+        and (verdict is :pass(_)) == (shown.gap <= shown.allowed)
+        and @rows.any(row => covers(row, counts) and shown.allowed == row.max_gap)
+      :not_covered(reason) => not @has_row_for(counts) and is_true_of(reason, counts)
+    }
+}
+
 fn overlap(a: Row, b: Row) -> Bool {
   a.replicates == b.replicates
     and a.seeds_each == b.seeds_each
@@ -121,6 +137,7 @@ fn Row.answers(self, lookup: Lookup) -> Bool {
 }
 
 pub fn Table.judge(self, group: Group) -> Verdict {
+  claim @gives(result, group.counts)
   claim (result is :not_covered(_)) == not @rows.any(row => covers(row, group.counts))
   claim every row in @rows {
     if covers(row, group.counts) {

@@ -1,0 +1,131 @@
+// Compares a lot's tests with each other, and chooses the set of them to report.
+import ./lots { Count, Group, Lot, Test, TestNumber }
+import ./tolerance { Table, Verdict }
+
+// Test n is in a set if bit n - 1 is. So of two sets, the one with the later tests, comparing from
+// the latest back, is the larger number.
+pub type TestSet = Int where 1 <= it < 512
+
+// A set of tests, and what the table for comparing tests says about it.
+pub data Trial { set: TestSet, verdict: Verdict }
+
+pub fn is_in(number: TestNumber, set: TestSet) -> Bool { ((set >> (number - 1)) & 1) == 1 }
+
+pub fn all_tests(lot: Lot) -> TestSet { (1 << lot.tests.size) - 1 }
+
+pub spec fn tests_in(set: TestSet, lot: Lot) -> [Test] {
+  lot.tests.filter(test => is_in(test.number, set))
+}
+
+pub spec fn totals_in(set: TestSet, lot: Lot) -> [Count] {
+  tests_in(set, lot).map(test => test.trays.total)
+}
+
+// Whether the set is two or more of the lot's tests, with the latest among them.
+pub spec fn is_candidate(set: TestSet, lot: Lot) -> Bool {
+  set <= all_tests(lot) and is_in(lot.latest().number, set) and totals_in(set, lot).size >= 2
+}
+
+// Whether a row covers every candidate of more than `size` tests, and none of them agrees.
+pub spec fn all_disagree_above(size: Int, lot: Lot, between: Table) -> Bool {
+  every set in 1..512 {
+    if is_candidate(set, lot) and totals_in(set, lot).size > size {
+      between.demands_retest(totals_in(set, lot))
+    }
+  }
+}
+
+// Whether `trial` is the one that ends the comparison, among the candidates of its size. Those that
+// the table covers all have as many seeds, so the one with more sprouts has the higher exact rate.
+pub spec fn Trial.is_decisive(self, lot: Lot, between: Table) -> Bool {
+  totals = totals_in(@set, lot)
+  sprouted = totals.sum(total => total.sprouted)
+  is_candidate(@set, lot) and between.gives(@verdict, totals) and every set in 1..512 {
+    rival = totals_in(set, lot)
+    rival_sprouted = rival.sum(total => total.sprouted)
+    if is_candidate(set, lot) and rival.size == totals.size {
+      match @verdict {
+        :not_covered(_) => between.has_row_for(rival) or sprouted <= rival_sprouted
+        :pass(_) => between.demands_retest(rival)
+          or (between.allows(rival)
+            and (rival_sprouted < sprouted or (rival_sprouted == sprouted and set <= @set)))
+        :retest(_) => false
+      }
+    }
+  }
+}
+
+// Whether comparing the lot's tests, from all of them down to pairs, ends with this trial.
+pub spec fn Trial.is_last(self, lot: Lot, between: Table) -> Bool {
+  if @verdict is :retest(_) {
+    @set == all_tests(lot)
+      and between.gives(@verdict, totals_in(@set, lot))
+      and all_disagree_above(1, lot, between)
+  } else {
+    @is_decisive(lot, between) and all_disagree_above(totals_in(@set, lot).size, lot, between)
+  }
+}
+
+// Returns the set that passes, or the one that has no row. If every set disagrees, it returns the
+// set of all the tests.
+pub fn compare(lot: Lot, between: Table) -> Trial {
+  require lot.tests.size >= 2
+  claim result.is_last(lot, between)
+
+  for size in reverse 2..lot.tests.size + 1 {
+    invariant all_disagree_above(size - 1, lot, between)
+
+    if decide_at(size, lot, between) is some(trial) { return trial }
+  }
+
+  Trial { set: all_tests(lot), verdict: between.judge(totals_of(all_tests(lot), lot)) }
+}
+
+// Returns none if every candidate of `size` tests has a row, and none of them agrees.
+fn decide_at(size: Size, lot: Lot, between: Table) -> Trial? {
+  require size >= 2
+  claim if result is some(trial) {
+    trial.is_decisive(lot, between) and totals_in(trial.set, lot).size == size
+  }
+
+  claim if result is none {
+    every set in 1..512 {
+      if is_candidate(set, lot) and totals_in(set, lot).size == size {
+        between.demands_retest(totals_in(set, lot))
+      }
+    }
+  }
+
+  var lowest_uncovered: Trial? = none, fewest = 0
+  var best_agreeing: Trial? = none, most = 0
+  for set in 1..all_tests(lot) + 1 {
+    if not is_in(lot.latest().number, set) { continue }
+    totals = totals_of(set, lot)
+    if totals.counts.size != size { continue }
+
+    trial = Trial { set, verdict: between.judge(totals) }
+    sprouted = totals.total.sprouted
+    match trial.verdict {
+      :not_covered(_) => if lowest_uncovered is none or sprouted < fewest {
+        (lowest_uncovered, fewest) = (trial, sprouted)
+      }
+      // A tie goes to this set, since it has the later tests.
+      :pass(_) => if sprouted >= most { (best_agreeing, most) = (trial, sprouted) }
+      :retest(_) => {}
+    }
+  }
+
+  lowest_uncovered else best_agreeing
+}
+
+// The set has to have one of the lot's tests.
+pub fn totals_of(set: TestSet, lot: Lot) -> Group {
+  claim result.counts == totals_in(set, lot)
+
+  var totals = List<Count>()
+  for test in lot.tests {
+    if is_in(test.number, set) { totals.push(test.trays.total) }
+  }
+
+  Group(totals)
+}
