@@ -1,6 +1,7 @@
 // Helpers that several modules' tests share.
 import ./inputs
 import ./lots { Count, Group, Lot, Seeds, Test }
+import ./retests { Tables }
 import ./tolerance { Table }
 
 // Returns trays that all have `size` seeds.
@@ -18,7 +19,16 @@ pub fn lot_with(tests: [Group]) -> Lot {
 // Returns a lot of one test.
 pub fn lot_of(size: Seeds, sprouted: [Int]) -> Lot { lot_with([group_of(size, sprouted)]) }
 
-pub const between_text = """
+pub const lab_table_text = """
+  trays,seeds_per_tray,rate_from,rate_to,max_gap
+  4,100,95,100,8
+  4,100,90,94,11
+  4,100,80,89,14
+  4,100,60,79,18
+  2,100,80,100,10
+  """
+
+pub const lab_between_text = """
   tests,seeds_per_test,rate_from,rate_to,max_gap
   2,400,90,100,4
   2,400,80,89,5
@@ -27,4 +37,8 @@ pub const between_text = """
   4,400,75,100,7
   """
 
-pub fn between_table() -> Table { inputs.parse_table(between_text, :tests) }
+pub fn between_table() -> Table { inputs.parse_table(lab_between_text, :tests) }
+
+pub fn lab_tables() -> Tables {
+  Tables { trays: inputs.parse_table(lab_table_text, :trays), tests: between_table() }
+}
