@@ -119,7 +119,7 @@ fn decide_at(size: Size, lot: Lot, between: Table) -> Trial? {
 }
 
 // The set has to have one of the lot's tests.
-pub fn totals_of(set: TestSet, lot: Lot) -> Group {
+fn totals_of(set: TestSet, lot: Lot) -> Group {
   claim result.counts == totals_in(set, lot)
 
   var totals = List<Count>()
