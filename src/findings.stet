@@ -97,8 +97,19 @@ pub spec fn Finding.is_about(self, lot: Lot, tables: Tables, level: Level) -> Bo
   }
 }
 
+pub spec fn passes(lot: Lot, tables: Tables) -> Bool {
+  if lot.tests.size == 1 {
+    tables.trays.allows(lot.tests[0].trays.counts)
+  } else {
+    any outcome: Outcome {
+      outcome.is_for(lot, tables) and outcome.ruling is :compared(:pass(_))
+    }
+  }
+}
+
 pub fn Finding.new(lot: Lot, tables: Tables, level: Level) -> Finding {
   claim result.is_about(lot, tables, level)
+  claim (result.standing() == :pass) == passes(lot, tables)
 
   // Only the result can pass, and a retested lot's only if the tests that it lists allow that.
   claim every line in result.test_lines { line.remark.standing() is none }

@@ -7,7 +7,9 @@ import system
 import ./bounds { Level }
 import ./inputs
 import ./report { Report }
+import ./retests { Tables }
 import ./sheet { Mistake }
+import ./tolerance { Table }
 
 // Reports each seed lot's germination rate with exact confidence bounds, and marks the lots whose
 // trays disagree by more than the lab's table allows. Exits with 0 only if every lot passes.
@@ -42,7 +44,12 @@ spec fn is_report_for(findings: Report, options: Options) -> Bool {
         and table_path == options.tolerances.path()
         and inputs.parse_lots(trays_text) returns tested
         and inputs.parse_table(table_text, :trays) returns tolerances
-        and findings.is_about(tested, tolerances, options.confidence)
+        and findings.is_about(
+          tested,
+          false,
+          Tables { trays: tolerances, tests: Table() },
+          options.confidence,
+        )
     }
   }
 }
@@ -54,8 +61,14 @@ fn assess(options: Options) -> Report {
   }
 
   tolerances = load(options.tolerances, text => inputs.parse_table(text, :trays))
-  if options.between is some(file) { _ = load(file, text => inputs.parse_table(text, :tests)) }
-  Report(load(options.trays, inputs.parse_lots), tolerances, options.confidence)
+  between = if options.between is some(file) {
+    load(file, text => inputs.parse_table(text, :tests))
+  } else {
+    Table()
+  }
+
+  tested = load(options.trays, inputs.parse_lots)
+  Report(tested, false, Tables { trays: tolerances, tests: between }, options.confidence)
 }
 
 // Prints the report, and returns the exit code.

@@ -1,142 +1,196 @@
-// What's found about each lot, and how it's printed.
+// The report on all the lots, and how it's printed.
 import unicode
-import ./bounds { Bounds, Level }
-import ./lots { Count, Lot }
+import ./bounds { Level }
+import ./findings { Finding, Line, Remark, Standing }
+import ./lots { Lot }
 import ./percent { Hundredths, Percent }
-import ./tolerance { Table, Uncovered, Verdict }
+import ./retests { Tables }
+import ./tolerance { Uncovered }
 
-data Finding { name: Text, trays: Size, total: Count, bounds: Bounds, verdict: Verdict }
+pub type Report { level: Level, has_test_column: Bool, findings: List<Finding> }
 
-pub type Report { level: Level, findings: List<Finding> }
-
-const headings: List<Text> = [
-  "Lot", "Trays", "Sown", "Sprouted", "Rate", "Lower", "Upper", "Gap", "Allowed", "Verdict",
+const later_headings: List<Text> = [
+  "Trays", "Sown", "Sprouted", "Rate", "Lower", "Upper", "Gap", "Allowed", "Verdict",
 ]
 
-// The first and last columns are words, and the rest are numbers.
-const alignments: List<unicode.Align> =
-  List.filled_by(headings.size - 1, at => if at == 0 { unicode.Align.left } else { :right })
-
 // Whether the report has one finding for each lot, in order, with that lot's own figures and
-// verdict, and its bounds at this level.
-pub spec fn Report.is_about(self, tested: [Lot], tolerances: Table, level: Level) -> Bool {
-  @level == level and @findings.size == tested.size and every i, lot in tested {
-    finding = @findings[i]
-    finding.name == lot.name
-      and finding.trays == lot.latest().trays.counts.size
-      and finding.total == lot.latest().trays.total
-      and finding.bounds == bounds.of(lot.latest().trays.total, level)
-      and finding.verdict == tolerances.judge(lot.latest().trays)
-      and (finding.verdict is :pass(_)) == tolerances.allows(lot.latest().trays.counts)
-      and (finding.verdict is :retest(_)) == tolerances.demands_retest(lot.latest().trays.counts)
-  }
+// verdicts, and their bounds at this level.
+pub spec fn Report.is_about(
+  self,
+  tested: [Lot],
+  has_test_column: Bool,
+  tables: Tables,
+  level: Level,
+) -> Bool {
+  @level == level
+    and @has_test_column == has_test_column
+    and @findings.size == tested.size
+    and every i, lot in tested { @findings[i].is_about(lot, tables, level) }
 }
 
-pub fn Report.new(tested: [Lot], tolerances: Table, level: Level) -> Report {
-  claim result.is_about(tested, tolerances, level)
-  claim result.all_pass() == tested.all(lot => tolerances.allows(lot.latest().trays.counts))
+// The lines of these findings, in the order that they're printed.
+spec fn lines_of(found: [Finding]) -> [Line] {
+  found.flat_map(finding => finding.test_lines + [finding.result_line])
+}
 
-  // The word that a technician reads is the one that the table gives that lot.
+pub fn Report.new(tested: [Lot], has_test_column: Bool, tables: Tables, level: Level) -> Report {
+  claim result.is_about(tested, has_test_column, tables, level)
+  claim result.all_pass() == tested.all(lot => findings.passes(lot, tables))
+
+  // The word that a technician reads in a lot's last row is the one that the tables give that lot.
   claim every i, lot in tested {
-    row = result.rows()[i + 1]
+    row = result.rows()[lines_of(result.findings[..i + 1]).size]
+    words = row[row.size - 1]
+    counts = lot.latest().trays.counts
     row[0] == lot.name
-      and (row[9] == "pass") == tolerances.allows(lot.latest().trays.counts)
-      and (row[9] == "RETEST") == tolerances.demands_retest(lot.latest().trays.counts)
-      and row[9].starts_with("NOT COVERED") == not tolerances.rows.any(
-        each_row => tolerance.covers(each_row, lot.latest().trays.counts)
-      )
+      and (words == "pass") == findings.passes(lot, tables)
+      and if lot.tests.size == 1 {
+        (words == "RETEST") == tables.trays.demands_retest(counts)
+          and words.starts_with("NOT COVERED") == not tables.trays.has_row_for(counts)
+      }
   }
 
-  findings = tested.map(lot => Finding {
-    name: lot.name,
-    trays: lot.latest().trays.counts.size,
-    total: lot.latest().trays.total,
-    bounds: bounds.of(lot.latest().trays.total, level),
-    verdict: tolerances.judge(lot.latest().trays),
-  })
-
-  Report { level, findings }
+  Report { level, has_test_column, findings: tested.map(lot => Finding(lot, tables, level)) }
 }
 
-pub fn Report.all_pass(self) -> Bool { @findings.all(finding => finding.verdict is :pass(_)) }
+pub fn Report.all_pass(self) -> Bool { @findings.all(finding => finding.standing() == :pass) }
 
 spec fn reads_as(cell: Str, value: Percent) -> Bool {
   Hundredths.read(cell) is some(shown) and shown == value
 }
 
-// Whether a reader of these cells gets this finding's figures and verdict.
-spec fn Finding.is_shown_by(self, row: [Text]) -> Bool {
-  row.size == 10
-    and row[0] == @name
-    and parsed_int(row[1]) == @trays
-    and parsed_int(row[2]) == @total.sown
-    and parsed_int(row[3]) == @total.sprouted
-    and reads_as(row[4], @total.rate())
-    and reads_as(row[5], @bounds.lower)
-    and reads_as(row[6], @bounds.upper)
-    and match @verdict {
-      :pass(shown) =>
-        reads_as(row[7], shown.gap) and reads_as(row[8], shown.allowed) and row[9] == "pass"
-      :retest(shown) =>
-        reads_as(row[7], shown.gap) and reads_as(row[8], shown.allowed) and row[9] == "RETEST"
-      :not_covered(_) => row[7] == "-" and row[8] == "-" and row[9].starts_with("NOT COVERED")
+// Whether a reader of these words gets the remark's verdict.
+spec fn is_worded(remark: Remark, words: Str) -> Bool {
+  match remark {
+    :one_of_several(:pass(_)) => words == "(trays agree)"
+    :one_of_several(:retest(_)) => words == "(trays disagree)"
+    :one_of_several(:not_covered(_)) => words == "(not covered)"
+    :only_test(:retest(_)) => words == "RETEST"
+    else => (words == "pass") == (remark.standing() == :pass)
+      and words.starts_with("RETEST: ") == (remark.standing() == :retest)
+      and words.starts_with("NOT COVERED") == (remark.standing() == :not_covered)
+  }
+}
+
+// Whether a reader of these cells gets this line's figures and verdict.
+spec fn is_shown_by(line: Line, row: [Text], has_test_column: Bool) -> Bool {
+  first = if has_test_column { 2 } else { 1 }
+  row.size == first + 9
+    and row[0] == line.name
+    and (not has_test_column or row[1] == test_cell(line))
+    and parsed_int(row[first]) == line.trays
+    and parsed_int(row[first + 1]) == line.total.sown
+    and parsed_int(row[first + 2]) == line.total.sprouted
+    and reads_as(row[first + 3], line.total.rate())
+    and reads_as(row[first + 4], line.bounds.lower)
+    and reads_as(row[first + 5], line.bounds.upper)
+    and is_worded(line.remark, row[first + 8])
+    and if line.remark.comparison() is some(shown) {
+      reads_as(row[first + 6], shown.gap) and reads_as(row[first + 7], shown.allowed)
+    } else {
+      row[first + 6] == "-" and row[first + 7] == "-"
     }
 }
 
 pub fn Report.text(self) -> Text {
-  claim result.contains(unicode.format_table(@rows(), alignments))
+  claim result.contains(unicode.format_table(@rows(), @alignments()))
   claim result.ends_with(@summary())
 
   level = @level.text().without_trailing_zeros()
   "Germination in percent, with exact two-sided {level}% confidence bounds\n\n"
-    + "{unicode.format_table(@rows(), alignments)}\n{@summary()}"
+    + "{unicode.format_table(@rows(), @alignments())}\n{@summary()}"
+}
+
+fn Report.headings(self) -> List<Text> {
+  first: List<Text> = if @has_test_column { ["Lot", "Test"] } else { ["Lot"] }
+  first + later_headings
+}
+
+// The first and last columns are words, and the rest are numbers.
+fn Report.alignments(self) -> List<unicode.Align> {
+  List.filled_by(@headings().size - 1, at => if at == 0 { unicode.Align.left } else { :right })
 }
 
 fn Report.rows(self) -> List<List<Text>> {
-  claim result.size == @findings.size + 1
+  spec lines = lines_of(@findings)
+  claim result.size == lines.size + 1
   claim result[0]
-    == ["Lot", "Trays", "Sown", "Sprouted", "Rate", "Lower", "Upper", "Gap", "Allowed", "Verdict"]
-  claim every i, finding in @findings { finding.is_shown_by(result[i + 1]) }
+    == if @has_test_column {
+      [
+        "Lot", "Test", "Trays", "Sown", "Sprouted", "Rate", "Lower", "Upper", "Gap", "Allowed",
+        "Verdict",
+      ]
+    } else {
+      ["Lot", "Trays", "Sown", "Sprouted", "Rate", "Lower", "Upper", "Gap", "Allowed", "Verdict"]
+    }
 
-  var rows: List<List<Text>> = [headings]
-  for finding in @findings { rows.push(finding.cells()) }
+  claim every i, line in lines { is_shown_by(line, result[i + 1], @has_test_column) }
+
+  var rows: List<List<Text>> = [@headings()]
+  for line in @findings.flat_map(finding => finding.test_lines + [finding.result_line]) {
+    rows.push(cells(line, @has_test_column))
+  }
+
   rows
 }
 
 fn Report.summary(self) -> Text {
   // Only a lot that passed is counted as within tolerance.
-  spec passes = @findings.count(finding => finding.verdict is :pass(_))
+  spec passes = @findings.count(finding => finding.standing() == :pass)
   claim result.starts_with(
     "{@findings.size.with_noun("lot", "lots")}: {passes.with_commas()} within tolerance"
   )
 
-  passed = @findings.count(finding => finding.verdict is :pass(_)).with_commas()
-  retests = @findings.count(finding => finding.verdict is :retest(_)).with_commas()
-  uncovered = @findings.count(finding => finding.verdict is :not_covered(_)).with_commas()
+  passed = @count(:pass).with_commas()
+  to_retest = @count(:retest).with_commas()
+  uncovered = @count(:not_covered).with_commas()
   "{@findings.size.with_noun("lot", "lots")}: "
-    + "{passed} within tolerance, {retests} to retest, {uncovered} not covered by the table\n"
+    + "{passed} within tolerance, {to_retest} to retest, {uncovered} not covered by the table\n"
 }
 
-fn Finding.cells(self) -> List<Text> {
-  claim @is_shown_by(result)
+fn Report.count(self, standing: Standing) -> Int {
+  @findings.count(finding => finding.standing() == standing)
+}
 
-  figures: List<Text> = [
-    @name,
-    "{@trays}",
-    "{@total.sown}",
-    "{@total.sprouted}",
-    @total.rate().text(),
-    @bounds.lower.text(),
-    @bounds.upper.text(),
+fn cells(line: Line, has_test_column: Bool) -> List<Text> {
+  claim is_shown_by(line, result, has_test_column)
+
+  first: List<Text> = if has_test_column { [line.name, test_cell(line)] } else { [line.name] }
+  comparison = line.remark.comparison()
+  first + [
+    "{line.trays}",
+    "{line.total.sown}",
+    "{line.total.sprouted}",
+    line.total.rate().text(),
+    line.bounds.lower.text(),
+    line.bounds.upper.text(),
+    if comparison is some(shown) { shown.gap.text() } else { "-" },
+    if comparison is some(shown) { shown.allowed.text() } else { "-" },
+    verdict_cell(line.remark),
   ]
-  figures + verdict_cells(@verdict)
 }
 
-fn verdict_cells(verdict: Verdict) -> List<Text> {
-  match verdict {
-    :pass(shown) => [shown.gap.text(), shown.allowed.text(), "pass"]
-    :retest(shown) => [shown.gap.text(), shown.allowed.text(), "RETEST"]
-    :not_covered(reason) => ["-", "-", "NOT COVERED: {explain(reason)}"]
+fn test_cell(line: Line) -> Text { line.tests.map(number => "{number}").join("+") }
+
+fn verdict_cell(remark: Remark) -> Text {
+  claim is_worded(remark, result)
+
+  match remark {
+    :only_test(:pass(_)) => "pass"
+    :only_test(:retest(_)) => "RETEST"
+    :only_test(:not_covered(reason)) => "NOT COVERED: {explain(reason)}"
+    :one_of_several(:pass(_)) => "(trays agree)"
+    :one_of_several(:retest(_)) => "(trays disagree)"
+    :one_of_several(:not_covered(_)) => "(not covered)"
+    :retested(outcome) => match outcome.ruling {
+      :trays_disagree(number) => "RETEST: the trays of test {number} disagree"
+      :test_not_covered(number, reason) => "NOT COVERED: test {number}: {explain(reason)}"
+      :compared(:not_covered(:unequal_sizes)) => "NOT COVERED: the tests differ in size"
+      :compared(:not_covered(:no_row(tolerance.Lookup { replicates, seeds_each, average }))) =>
+        "NOT COVERED: no row for {replicates} tests of {seeds_each} seeds at {average}%"
+      :compared(:pass(_)) => "pass"
+      :compared(:retest(_)) => "RETEST: the tests disagree"
+    }
   }
 }
 

@@ -1,23 +1,21 @@
-import ./samples { lot_of }
+import ./lots { Count, Group }
+import ./samples { group_of, lot_of, lot_with }
+import ./tolerance { Row, Table }
 
-fn lenient_table() -> Table {
+fn lenient_tables() -> Tables {
   var tolerances = Table()
-  tolerances.add(tolerance.Row {
-    replicates: 2,
-    seeds_each: 5,
-    rate_from: 0,
-    rate_to: 90,
-    max_gap: 20,
-  })
+  tolerances.add(Row { replicates: 2, seeds_each: 5, rate_from: 0, rate_to: 90, max_gap: 20 })
 
-  tolerances
+  var between = Table()
+  between.add(Row { replicates: 2, seeds_each: 10, rate_from: 0, rate_to: 60, max_gap: 10 })
+  Tables { trays: tolerances, tests: between }
 }
 
 test "each lot has a line, and the verdicts are counted" {
-  trays = lots.Group([Count { sown: 5, sprouted: 0 }, Count { sown: 4, sprouted: 0 }])
-  uneven = samples.lot_with([trays])
+  trays = Group([Count { sown: 5, sprouted: 0 }, Count { sown: 4, sprouted: 0 }])
+  uneven = lot_with([trays])
   tested = [lot_of(5, [2, 3]), lot_of(5, [1, 4]), lot_of(5, [5, 5]), uneven]
-  expect Report(tested, lenient_table(), 95).text() == """
+  expect Report(tested, false, lenient_tables(), 95).text() == """
     Germination in percent, with exact two-sided 95% confidence bounds
 
     Lot  Trays  Sown  Sprouted    Rate  Lower   Upper    Gap  Allowed  Verdict
@@ -33,14 +31,44 @@ test "each lot has a line, and the verdicts are counted" {
 
 test "one lot that doesn't pass is enough to spoil a run" {
   good = lot_of(5, [2, 3])
-  expect Report([good, good], lenient_table(), 95).all_pass()
-  expect not Report([good, lot_of(5, [1, 4])], lenient_table(), 95).all_pass()
-  expect not Report([lot_of(5, [3]), good], lenient_table(), 95).all_pass()
+  expect Report([good, good], false, lenient_tables(), 95).all_pass()
+  expect not Report([good, lot_of(5, [1, 4])], false, lenient_tables(), 95).all_pass()
+  expect not Report([lot_of(5, [3]), good], false, lenient_tables(), 95).all_pass()
+}
+
+test "a retested lot has a row for each test and one for its result, and counts once" {
+  retested = lot_with([group_of(5, [1, 4]), group_of(5, [2, 3])])
+  report = Report([retested, lot_of(5, [2, 3])], true, lenient_tables(), 95)
+  expect report.all_pass()
+  expect report.text() == """
+    Germination in percent, with exact two-sided 95% confidence bounds
+
+    Lot  Test  Trays  Sown  Sprouted   Rate  Lower  Upper    Gap  Allowed  Verdict
+    A       1      2    10         5  50.00  18.70  81.30  60.00    20.00  (trays disagree)
+    A       2      2    10         5  50.00  18.70  81.30  20.00    20.00  (trays agree)
+    A     1+2      4    20        10  50.00  27.19  72.81   0.00    10.00  pass
+    A       1      2    10         5  50.00  18.70  81.30  20.00    20.00  pass
+
+    2 lots: 2 within tolerance, 0 to retest, 0 not covered by the table
+
+    """
+}
+
+test "a result that isn't a pass says why, and spoils the run" {
+  (first, second, words) = each(
+    ([2, 3], [1, 4], "-  RETEST: the trays of test 2 disagree"),
+    ([5, 5], [2, 3], "-  NOT COVERED: test 1: no row for 2 x 5 seeds at 100%"),
+    ([4, 4], [4, 4], "-  NOT COVERED: no row for 2 tests of 10 seeds at 80%"),
+    ([1, 1], [2, 3], "30.00    10.00  RETEST: the tests disagree"),
+  )
+  lot = lot_with([group_of(5, first), group_of(5, second)])
+  report = Report([lot], true, lenient_tables(), 95)
+  expect report.text().lines()[5].ends_with(words) and not report.all_pass()
 }
 
 test "a lot's name can't forge a line or hide its verdict" {
   lot = Lot { ..lot_of(5, [5]), name: "A  pass\n\u{1b}[8m" }
-  text = Report([lot], lenient_table(), 99.5).text()
+  text = Report([lot], false, lenient_tables(), 99.5).text()
   expect text.lines().size == 6
   expect not text.contains("\u{1b}")
   expect text.contains(" 99.5% ")
