@@ -1,31 +1,42 @@
-// Gathers the trays of a file into lots.
+// Gathers the trays of a file into lots, and each lot's into its tests.
 part proofs/gathering
 
-import ./lots { Count, Group, Lot, Seeds, Test, max_seeds }
+import ./lots { Count, Group, Lot, Seeds, Test, TestNumber, max_seeds }
 import ./names { key_of }
 import ./sheet { Mistake }
 
-// One row of the trays file.
-pub data Tray { lot: Text, label: Text, count: Count, line: Size }
+// One row of the trays file. `test` is none if the file has no such column.
+pub data Tray { lot: Text, test: TestNumber?, label: Text, count: Count, line: Size }
+
+pub fn Tray.test_number(self) -> TestNumber { @test else 1 }
 
 // The trays that name this lot, in their order.
 pub spec fn trays_for(name: Str, trays: [Tray]) -> [Tray] { trays.filter(tray => tray.lot == name) }
 
-// Whether every tray counts once, toward its own lot, and nothing else is counted.
+// Whether each of these trays counts once, in its own test of the lot, and nothing else is counted.
+pub spec fn has_tests_of(lot: Lot, trays: [Tray]) -> Bool {
+  trays.all(tray => tray.test_number() <= lot.tests.size) and every test in lot.tests {
+    test.trays.counts
+      == trays.filter(tray => tray.test_number() == test.number).map(tray => tray.count)
+  }
+}
+
+// Whether every tray counts once, toward its own lot and test, and nothing else is counted.
 pub spec fn are_lots_of(found: [Lot], trays: [Tray]) -> Bool {
   has_each_lot = every tray in trays { found.any(lot => lot.name == tray.lot) }
   has_none_twice = every i in 0..found.size {
     every j in 0..i { found[i].name != found[j].name }
   }
 
-  has_each_lot and has_none_twice and every lot in found {
-    lot.latest().trays.counts == trays_for(lot.name, trays).map(tray => tray.count)
-  }
+  has_each_lot
+    and has_none_twice
+    and every lot in found { has_tests_of(lot, trays_for(lot.name, trays)) }
 }
 
 // Whether two rows are for one tray, or spell one lot in two ways.
 pub spec fn clash(a: Tray, b: Tray) -> Bool {
-  key_of(a.lot) == key_of(b.lot) and (a.lot != b.lot or key_of(a.label) == key_of(b.label))
+  is_one_tray = a.test_number() == b.test_number() and key_of(a.label) == key_of(b.label)
+  key_of(a.lot) == key_of(b.lot) and (a.lot != b.lot or is_one_tray)
 }
 
 pub spec fn is_free_of_clashes(trays: [Tray]) -> Bool {
@@ -38,11 +49,20 @@ pub spec fn seeds_for(name: Str, trays: [Tray]) -> Int {
   trays_for(name, trays).sum(tray => tray.count.sown)
 }
 
-// Whether there are some trays, none of them clash, and no lot is too large to count.
+// Whether the tests of these trays count up from 1, with none missing.
+pub spec fn has_every_test(trays: [Tray]) -> Bool {
+  every tray in trays {
+    every number in 1..tray.test_number() { trays.any(other => other.test_number() == number) }
+  }
+}
+
+// Whether there are some trays, none of them clash, and no lot is too large to count or has a test
+// missing.
 pub spec fn are_usable(trays: [Tray]) -> Bool {
   trays.size > 0
     and is_free_of_clashes(trays)
     and every tray in trays { seeds_for(tray.lot, trays) <= 100_000_000_000_000 }
+    and every tray in trays { has_every_test(trays_for(tray.lot, trays)) }
 }
 
 // Returns the lots in the order that they first appear. A lot's trays needn't be next to each
@@ -74,7 +94,7 @@ data Pile { name: Text, trays: List<Tray>, sown: Seeds }
 type Gathering {
   trays: ProofOnly<List<Tray>> = proof_only([]),
   piles: Map<Text, Pile> = Map(),
-  tray_lines: Map<(Text, Text), Size> = Map(),
+  tray_lines: Map<(Text, TestNumber, Text), Size> = Map(),
 }
   claim is_free_of_clashes(@trays)
   claim every key, pile in @piles { key == key_of(pile.name) }
@@ -86,8 +106,9 @@ type Gathering {
   claim every tray in @trays {
     @piles.get(key_of(tray.lot)) is some(pile) and pile.name == tray.lot
   }
-  claim every key: (Text, Text) {
-    @tray_lines.has(key) == @trays.any(tray => key == (key_of(tray.lot), key_of(tray.label)))
+  claim every key: (Text, TestNumber, Text) {
+    @tray_lines.has(key)
+      == @trays.any(tray => key == (key_of(tray.lot), tray.test_number(), key_of(tray.label)))
   }
 
 fn Gathering.add(edit self, tray: Tray) {
@@ -98,9 +119,12 @@ fn Gathering.add(edit self, tray: Tray) {
   }
 
   lot_key = key_of(tray.lot)
-  tray_key = (lot_key, key_of(tray.label))
+  tray_key = (lot_key, tray.test_number(), key_of(tray.label))
   if @tray_lines.get(tray_key) is some(line) {
-    fail tray.mistake("tray \"{tray.label}\" of lot \"{tray.lot}\" is already on line {line}")
+    in_test = if tray.test is some(number) { " in test {number}" } else { "" }
+    fail tray.mistake(
+      "tray \"{tray.label}\" of lot \"{tray.lot}\"{in_test} is already on line {line}"
+    )
   }
 
   proof one_more_tray(@trays, tray)
@@ -133,7 +157,22 @@ fn Pile.add(edit self, tray: Tray) {
 }
 
 fn Pile.lot(self) -> Lot {
-  Lot { name: @name, tests: [Test { number: 1, trays: Group(@trays.map(tray => tray.count)) }] }
+  require @trays.size > 0
+  claim succeeds == has_every_test(@trays)
+  claim if succeeds { result.name == @name and has_tests_of(result, @trays) }
+
+  var tests = List<Test>()
+  while @trays.first_where(tray => tray.test_number() > tests.size) is some(later) {
+    number = tests.size + 1
+    counts = @trays.filter_map(tray => if tray.test_number() == number { tray.count } else { none })
+    if counts.is_empty() {
+      fail later.mistake("lot \"{@name}\" has a test {later.test_number()}, but no test {number}")
+    }
+
+    tests.push(Test { number, trays: Group(counts) })
+  }
+
+  Lot { name: @name, tests }
 }
 
 fn Tray.mistake(self, take message: Text) -> Mistake { Mistake { line: @line, message } }

@@ -1,12 +1,15 @@
 // The formats of the files: the trays' counts, and the lab's two tolerance tables.
 import ./gathering { Tray }
-import ./lots { Count, Lot, max_seeds }
+import ./lots { Count, Lot, TestNumber, max_seeds, max_tests }
 import ./names
 import ./percent
 import ./sheet { Mistake, Record }
 import ./tolerance { Row, Table }
 
 const tray_columns: List<Text> = ["lot", "tray", "sown", "sprouted"]
+const optional_tray_columns: List<Text> = ["test"]
+
+pub data TraysFile { lots: List<Lot>, has_test_column: Bool }
 
 // What a table compares, which decides the names of its first two columns.
 pub table Compared | number_column: Str | size_column: Str {
@@ -20,6 +23,11 @@ fn Compared.columns(self) -> List<Text> {
 
 spec fn is_tray_in(tray: Tray, record: Record) -> Bool {
   record.has_text("lot", tray.lot)
+    and (if tray.test is some(number) {
+      record.has_number("test", number)
+    } else {
+      not record.has("test")
+    })
     and record.has_text("tray", tray.label)
     and names.can_be_seen(tray.lot)
     and names.can_be_seen(tray.label)
@@ -35,37 +43,48 @@ spec fn is_row_in(row: Row, record: Record, compared: Compared) -> Bool {
     and record.has_percent("max_gap", row.max_gap)
 }
 
-pub fn parse_lots(text: Str) -> List<Lot> {
+pub fn parse_lots(text: Str) -> TraysFile {
   claim if succeeds {
     parse_trays(text) returns trays
       and gathering.are_usable(trays)
-      and gathering.are_lots_of(result, trays)
+      and gathering.are_lots_of(result.lots, trays)
+      and result.has_test_column == trays.any(tray => tray.test is not none)
   }
 
   claim if parse_trays(text) returns trays { succeeds == gathering.are_usable(trays) }
 
-  gathering.gather(parse_trays(text))
+  listed = parse_trays(text)
+  TraysFile {
+    lots: gathering.gather(listed),
+    has_test_column: listed.any(tray => tray.test is not none),
+  }
 }
 
 fn parse_trays(text: Str) -> List<Tray> {
   // Each record becomes one tray, so one that can't be read is never passed over.
   claim if succeeds {
-    sheet.records(text, tray_columns) returns records
+    sheet.records(text, tray_columns, optional_tray_columns) returns records
       and result.size == records.size
       and every i, tray in result { is_tray_in(tray, records[i]) }
   }
 
-  sheet.records(text, tray_columns).map(parse_tray)
+  sheet.records(text, tray_columns, optional_tray_columns).map(parse_tray)
 }
 
 fn parse_tray(record: Record) -> Tray {
   claim if succeeds { is_tray_in(result, record) }
 
   lot = record.text("lot")
+  test: TestNumber? = if record.has("test") {
+    record.whole_number("test", 1, max_tests)
+  } else {
+    none
+  }
+
   label = record.text("tray")
   sown = record.whole_number("sown", 1, max_seeds)
   sprouted = record.whole_number("sprouted", 0, sown)
-  Tray { lot, label, count: Count { sown, sprouted }, line: record.line }
+  Tray { lot, test, label, count: Count { sown, sprouted }, line: record.line }
 }
 
 pub fn parse_table(text: Str, compared: Compared) -> Table {

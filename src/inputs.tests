@@ -27,7 +27,7 @@ test "every tray counts once, toward its own lot" (drawn: [(LotName, u8, u8)]) {
     names.push_unique("{name.name}")
   }
 
-  found = parse_lots(text)
+  found = parse_lots(text).lots
   expect found.map(lot => lot.name) == names
   for lot in found {
     expect lot.latest().trays.counts
@@ -122,7 +122,7 @@ test "a name that only has hidden characters is blank" {
 test "names that a reader can tell apart are different lots" {
   names: List<Text> = ["A 1", "A1", "A-1", "A 01", "\u{c4} 1"]
   text = trays_header + names.map(name => "{name},1,9,9\n").join("")
-  expect parse_lots(text).map(lot => lot.name) == names
+  expect parse_lots(text).lots.map(lot => lot.name) == names
 }
 
 test "lots share neither their trays' labels nor their limit on seeds" {
@@ -168,7 +168,75 @@ test "whatever the notes are, every tray counts or the file is refused" {
     return
   }
 
-  expect found.map(lot => (lot.name, lot.latest().trays.counts.size)) == [("A", 3)]
+  expect found.lots.map(lot => (lot.name, lot.latest().trays.counts.size)) == [("A", 3)]
+}
+
+const tests_header = "lot,test,tray,sown,sprouted\n"
+
+fn mistake_in_tests(rows: Str) -> Text {
+  _ = parse_lots(tests_header + rows) catch e { return "{e.line}: {e.message}" }
+  "none"
+}
+
+type EarlyTest = Int where 1 <= it <= 3
+
+test "every tray counts once, in its own test" (drawn: [(LotName, EarlyTest, u8)]) {
+  trays = drawn + [(LotName.rye, 1, 0)]
+  var text = copy tests_header
+  for index, (name, number, sprouted) in trays {
+    text.add("{name.name},{number},{index},255,{sprouted}\n")
+  }
+
+  is_complete = trays.all(
+    ((name, number, _)) => number == 1
+      or trays.any(other => other.0 == name and other.1 == number - 1)
+  )
+  found = parse_lots(text) catch _ {
+    expect not is_complete
+    return
+  }
+
+  expect is_complete
+  expect found.lots.sum(lot => lot.tests.sum(test => test.trays.counts.size)) == trays.size
+  for lot in found.lots {
+    for test in lot.tests {
+      own = trays.filter(((name, number, _)) => name.name == lot.name and number == test.number)
+      expect test.trays.counts == own.map(tray => Count { sown: 255, sprouted: tray.2 })
+    }
+  }
+}
+
+test "a test column is noticed, and has a number from 1 to 9 in every row" {
+  expect parse_lots("lot,tray,sown,sprouted, TEST\u{200b}\nA,1,9,9,1").has_test_column
+  expect not parse_lots(trays_header + "A,1,9,9").has_test_column
+  expect mistake_in_tests("A,1,1,9,9\nA,,2,9,9") == "3: test is blank"
+  cell = each("0", "10", "-1", "1.5", "two")
+  expect mistake_in_tests("A,{cell},1,9,9")
+    == "2: test must be a whole number from 1 to 9, not \"{cell}\""
+}
+
+test "a tray's name may repeat in another test, but not within one" {
+  expect mistake_in_tests("A,2,x,9,9\nA,1,x,9,9") == "none"
+  expect mistake_in_tests("A,2,x,9,9\nA,1,x,9,9\nA,02,X,9,9")
+    == `4: tray "X" of lot "A" in test 2 is already on line 2`
+}
+
+test "a lot with a test missing is named" {
+  expect mistake_in_tests("A,1,1,9,9\nB,2,1,9,9") == `3: lot "B" has a test 2, but no test 1`
+  expect mistake_in_tests("A,1,1,9,9\nA,9,1,9,9\nA,2,1,9,9")
+    == `3: lot "A" has a test 9, but no test 3`
+}
+
+test "a lot has one spelling, and one limit on its seeds, over all its tests" {
+  expect mistake_in_tests("A,1,1,9,9\na,2,1,9,9").starts_with(`3: lot "a" is written "A"`)
+  expect mistake_in_tests("A,1,1,{max_seeds - 1},0\nA,2,1,1,0") == "none"
+  expect mistake_in_tests("A,1,1,{max_seeds},0\nA,2,1,1,0")
+    == `3: lot "A" has more than 100,000,000,000,000 seeds`
+}
+
+test "a test column doesn't let a note of several lines have more commas" {
+  text = "lot,test,tray,sown,sprouted,note\nA,1,1,9,9,\"dry, cold,\ndark, old\""
+  expect parse_lots(text) fails Mistake { line: 2, .. }
 }
 
 test "a table's rows are read" {

@@ -6,15 +6,17 @@ import io
 import system
 import ./bounds { Level }
 import ./inputs
+import ./lots { Lot }
 import ./report { Report }
 import ./retests { Tables }
 import ./sheet { Mistake }
 import ./tolerance { Table }
 
 // Reports each seed lot's germination rate with exact confidence bounds, and marks the lots whose
-// trays disagree by more than the lab's table allows. Exits with 0 only if every lot passes.
+// trays disagree by more than the lab's table allows. For a lot that was retested, it compares the
+// tests and gives the result to report. Exits with 0 only if every lot passes.
 data Options {
-  trays: cli.File,  // CSV with the columns lot, tray, sown, sprouted
+  trays: cli.File,  // CSV with the columns lot, tray, sown, sprouted, and perhaps test
   tolerances: cli.File,  // CSV with the columns trays, seeds_per_tray, rate_from, rate_to, max_gap
   between: cli.File?,  // CSV with the columns tests, seeds_per_test, rate_from, rate_to, max_gap
   confidence: Level = 95,  // the confidence level, in percent
@@ -36,7 +38,19 @@ fn load<T: Owned>(file: cli.File, parse: fn(Str) -> T fails Mistake) -> T {
   }
 }
 
-// Whether `findings` is the report on the two files that `options` names, at its level.
+// Whether `between` is the table in the file that `options` names for comparing tests. If it names
+// none, no lot may need one.
+spec fn is_between_for(between: Table, options: Options, tested: [Lot]) -> Bool {
+  if options.between is some(file) {
+    any io.read_text(path, _) returned text {
+      path == file.path() and inputs.parse_table(text, :tests) returns parsed and parsed == between
+    }
+  } else {
+    tested.all(lot => lot.tests.size == 1)
+  }
+}
+
+// Whether `findings` is the report on the files that `options` names, at its level.
 spec fn is_report_for(findings: Report, options: Options) -> Bool {
   any io.read_text(trays_path, _) returned trays_text {
     any io.read_text(table_path, _) returned table_text {
@@ -44,12 +58,11 @@ spec fn is_report_for(findings: Report, options: Options) -> Bool {
         and table_path == options.tolerances.path()
         and inputs.parse_lots(trays_text) returns tested
         and inputs.parse_table(table_text, :trays) returns tolerances
-        and findings.is_about(
-          tested,
-          false,
-          Tables { trays: tolerances, tests: Table() },
-          options.confidence,
-        )
+        and any tables: Tables {
+          tables.trays == tolerances
+            and is_between_for(tables.tests, options, tested.lots)
+            and findings.is_about(tested.lots, tested.has_test_column, tables, options.confidence)
+        }
     }
   }
 }
@@ -57,7 +70,11 @@ spec fn is_report_for(findings: Report, options: Options) -> Bool {
 fn assess(options: Options) -> Report {
   claim if succeeds { is_report_for(result, options) }
   claim if fails {
-    io.read_text failed or inputs.parse_table failed or inputs.parse_lots failed
+    io.read_text failed
+      or inputs.parse_table failed
+      or inputs.parse_lots failed
+      or (options.between is none
+        and any inputs.parse_lots returned parsed { parsed.lots.any(lot => lot.tests.size > 1) })
   }
 
   tolerances = load(options.tolerances, text => inputs.parse_table(text, :trays))
@@ -68,7 +85,12 @@ fn assess(options: Options) -> Report {
   }
 
   tested = load(options.trays, inputs.parse_lots)
-  Report(tested, false, Tables { trays: tolerances, tests: between }, options.confidence)
+  if options.between is none and tested.lots.first_where(lot => lot.tests.size > 1) is some(lot) {
+    fail BadInput { message: "--between is needed, to compare the tests of lot \"{lot.name}\"" }
+  }
+
+  tables = Tables { trays: tolerances, tests: between }
+  Report(tested.lots, tested.has_test_column, tables, options.confidence)
 }
 
 // Prints the report, and returns the exit code.
@@ -80,7 +102,8 @@ fn run(options: Options) -> u8 {
     }
   }
 
-  // 2 is for a mistake in a file, and then no lot gets a verdict. 3 is for a report that's lost.
+  // 2 is for a file that's wrong or missing, and then no lot gets a verdict. 3 is for a report
+  // that's lost.
   claim result <= 3
   claim (result == 2) == assess failed
   claim if result == 2 { io.printed() == "" }

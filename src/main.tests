@@ -104,6 +104,19 @@ test "the table for comparing tests is checked even if no lot needs it" with sce
   })
 }
 
+test "--between is needed just when a lot has several tests" with scenarios {
+  first_tests = "lot,test,tray,sown,sprouted\nA,1,1,5,2\nA,1,2,5,3\n"
+  with_tool(() => {
+    write_file("trays", first_tests)
+    run = run_command("trays -t table")
+    expect run.exit_code == 0 and run.stdout.contains("Lot  Test  Trays")
+    write_file("trays", first_tests + "A,2,1,5,2\nA,2,2,5,3\n")
+    expect run_command("trays -t table")
+      == refusal(`--between is needed, to compare the tests of lot "A"`)
+    expect run_command("trays -t table --between between").exit_code == 0
+  })
+}
+
 test "a report that can't be delivered exits with 3" with scenarios {
   with_tool(() => {
     process = start_command("trays -t table")
