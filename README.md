@@ -1,7 +1,8 @@
 # germcheck
 
 Reports each seed lot's germination rate with exact confidence bounds, and marks a lot for a retest
-when its trays disagree by more than the lab's tolerance table allows.
+when its trays disagree by more than the lab's tolerance table allows. Once the lot has been sown
+again, it compares the tests and gives the result to report.
 
 Build it with `stet build -o out/germcheck`, and then:
 
@@ -26,7 +27,7 @@ the command or a file (it then prints no report), and 3 if the report couldn't b
 
 ## The files
 
-Both are UTF-8 CSV with a header. The columns may be in any order, and others are ignored.
+All are UTF-8 CSV with a header. The columns may be in any order, and others are ignored.
 
 The trays file has a row for each tray:
 
@@ -42,6 +43,53 @@ The range is in whole percents and includes both ends. A lot's average is rounde
 halves up, to look it up. `max_gap` is in percentage points, not seeds, with up to 2 decimals. A lot
 whose trays differ in size isn't covered. **The numbers in samples/table.csv are made up,** so use
 your lab's own table.
+
+## Retests
+
+To enter a retest, give the trays file a `test` column, with a whole number from 1 to 9 in every row.
+A lot's tests count up from 1, with none missing. The rows may come in any order, and a tray's name
+may repeat in another test. If any lot has several tests, `--between` has to give the lab's table for
+comparing them:
+
+    $ out/germcheck samples/retests.csv --table samples/table.csv --between samples/between.csv
+    Germination in percent, with exact two-sided 95% confidence bounds
+
+    Lot       Test  Trays  Sown  Sprouted   Rate  Lower  Upper    Gap  Allowed  Verdict
+    Wheat-12     1      4   400       360  90.00  86.63  92.76   4.00    11.00  pass
+    Oats-7       1      4   400       351  87.75  84.12  90.80  17.00    14.00  (trays disagree)
+    Oats-7       2      4   400       356  89.00  85.51  91.90   4.00    14.00  (trays agree)
+    Oats-7     1+2      8   800       707  88.38  85.94  90.52   1.25     5.00  pass
+    Barley-5     1      4   400       324  81.00  76.80  84.73  18.00    14.00  (trays disagree)
+    Barley-5     2      4   400       366  91.50  88.32  94.05   3.00    11.00  (trays agree)
+    Barley-5     3      4   400       358  89.50  86.07  92.33   3.00    11.00  (trays agree)
+    Barley-5   2+3      8   800       724  90.50  88.25  92.45   2.00     4.00  pass
+
+    3 lots: 3 within tolerance, 0 to retest, 0 not covered by the table
+
+That table is read and checked like the other one, whenever it's given. **The numbers in
+samples/between.csv are made up too.**
+
+    tests,seeds_per_test,rate_from,rate_to,max_gap
+    2,400,90,100,4
+
+Each test is judged on its own trays. The lot's last row is its result, which is the first of these
+that applies:
+
+1. RETEST, if the latest test's trays disagree.
+2. NOT COVERED, if the tolerance table doesn't cover a test. The earliest is named.
+3. NOT COVERED, if the tests differ in the number of seeds sown.
+4. The sets of tests that include the latest are compared: all the tests, then every set of one
+   fewer, and so on down to pairs. An earlier test takes part even if its trays disagreed. A set is
+   looked up by its overall rate, rounded as above, and agrees if its highest and lowest tests differ
+   by no more than its row allows. At each size:
+   - NOT COVERED, if any set has no row. The lowest such rate is given.
+   - Otherwise a pass, if any set agrees. The one with the highest rate is chosen, and in a tie the
+     one with later tests, comparing from the latest back.
+5. RETEST, as the tests disagree.
+
+A passing result is about the chosen set, and any other is about all the lot's tests. Its figures
+are those of their seeds together, and its Gap is between those tests. The summary and the exit code
+count each lot once, by its result.
 
 ## How far to trust it
 

@@ -6,6 +6,8 @@ const table_text = "trays,seeds_per_tray,rate_from,rate_to,max_gap\n2,5,0,90,20\
 const between_text = "tests,seeds_per_test,rate_from,rate_to,max_gap\n2,10,0,90,20\n"
 const trays_text = "lot,tray,sown,sprouted\nA,1,5,2\nA,2,5,3\n"
 const sample_table: [u8] = embed "../samples/table.csv"
+const sample_between: [u8] = embed "../samples/between.csv"
+const sample_retests: [u8] = embed "../samples/retests.csv"
 const sample_trays: [u8] = embed "../samples/trays.csv"
 
 fn with_tool(scene: fn()) {
@@ -64,6 +66,31 @@ test "the samples give the report that the README shows" with scenarios {
     write_file("table", sample_table)
     write_file("trays", sample_trays)
     expect run_command("trays -t table") == CommandResult { exit_code: 1, stdout }
+  })
+}
+
+test "the samples with retests give the report that the README shows" with scenarios {
+  stdout = """
+    Germination in percent, with exact two-sided 95% confidence bounds
+
+    Lot       Test  Trays  Sown  Sprouted   Rate  Lower  Upper    Gap  Allowed  Verdict
+    Wheat-12     1      4   400       360  90.00  86.63  92.76   4.00    11.00  pass
+    Oats-7       1      4   400       351  87.75  84.12  90.80  17.00    14.00  (trays disagree)
+    Oats-7       2      4   400       356  89.00  85.51  91.90   4.00    14.00  (trays agree)
+    Oats-7     1+2      8   800       707  88.38  85.94  90.52   1.25     5.00  pass
+    Barley-5     1      4   400       324  81.00  76.80  84.73  18.00    14.00  (trays disagree)
+    Barley-5     2      4   400       366  91.50  88.32  94.05   3.00    11.00  (trays agree)
+    Barley-5     3      4   400       358  89.50  86.07  92.33   3.00    11.00  (trays agree)
+    Barley-5   2+3      8   800       724  90.50  88.25  92.45   2.00     4.00  pass
+
+    3 lots: 3 within tolerance, 0 to retest, 0 not covered by the table
+
+    """
+  with_tool(() => {
+    write_file("table", sample_table)
+    write_file("between", sample_between)
+    write_file("trays", sample_retests)
+    expect run_command("trays -t table --between between") == CommandResult { stdout }
   })
 }
 
