@@ -1,5 +1,5 @@
 // Compares a lot's tests with each other, and chooses the set of them to report.
-import ./lots { Count, Group, Lot, Test, TestNumber }
+import ./lots { Count, Group, Lot, Seeds, Test, TestNumber }
 import ./tolerance { Table, Verdict }
 
 // Test n is in a set if bit n - 1 is. So of two sets, the one with the later tests, comparing from
@@ -11,7 +11,20 @@ pub data Trial { set: TestSet, verdict: Verdict }
 
 pub fn is_in(number: TestNumber, set: TestSet) -> Bool { ((set >> (number - 1)) & 1) == 1 }
 
-pub fn all_tests(lot: Lot) -> TestSet { (1 << lot.tests.size) - 1 }
+pub fn all_tests(lot: Lot) -> TestSet {
+  claim tests_in(result, lot) == lot.tests
+
+  all: TestSet = (1 << lot.tests.size) - 1
+  prove every test in lot.tests { is_in(test.number, all) } by { cases lot.tests.size }
+  all
+}
+
+// Of two sets, the one with the latest test that they don't share is the larger.
+pub proof fn later_is_larger(a: TestSet, b: TestSet, number: TestNumber) {
+  require is_in(number, a), not is_in(number, b)
+  require every later in number + 1..=9 { is_in(later, a) == is_in(later, b) }
+  claim a > b
+}
 
 pub spec fn tests_in(set: TestSet, lot: Lot) -> [Test] {
   lot.tests.filter(test => is_in(test.number, set))
@@ -71,6 +84,20 @@ pub spec fn Trial.is_last(self, lot: Lot, between: Table) -> Bool {
 pub fn compare(lot: Lot, between: Table) -> Trial {
   require lot.tests.size >= 2
   claim result.is_last(lot, between)
+  claim if lot.tests.any(test => test.trays.total.sown != lot.tests[0].trays.total.sown) {
+    result.verdict is :not_covered(:unequal_sizes)
+  }
+
+  spec whole = totals_in(all_tests(lot), lot)
+  prove whole.size == lot.tests.size and is_candidate(all_tests(lot), lot)
+  prove every at, test in lot.tests { whole[at] == test.trays.total }
+  prove if lot.tests.any(test => test.trays.total.sown != lot.tests[0].trays.total.sown) {
+    not between.has_row_for(whole)
+  }
+
+  prove every set in 1..512 {
+    if totals_in(set, lot).size == lot.tests.size { totals_in(set, lot) == whole }
+  }
 
   for size in reverse 2..lot.tests.size + 1 {
     invariant all_disagree_above(size - 1, lot, between)
@@ -96,26 +123,45 @@ fn decide_at(size: Size, lot: Lot, between: Table) -> Trial? {
     }
   }
 
-  var lowest_uncovered: Trial? = none, fewest = 0
-  var best_agreeing: Trial? = none, most = 0
-  for set in 1..all_tests(lot) + 1 {
-    if not is_in(lot.latest().number, set) { continue }
-    totals = totals_of(set, lot)
-    if totals.counts.size != size { continue }
+  tried = try_all(size, lot, between)
+  uncovered = tried.filter(entry => entry.trial.verdict is :not_covered(_))
+  if uncovered.min_by(entry => entry.sprouted) is some(lowest) { return lowest.trial }
 
-    trial = Trial { set, verdict: between.judge(totals) }
-    sprouted = totals.total.sprouted
-    match trial.verdict {
-      :not_covered(_) => if lowest_uncovered is none or sprouted < fewest {
-        (lowest_uncovered, fewest) = (trial, sprouted)
-      }
-      // A tie goes to this set, since it has the later tests.
-      :pass(_) => if sprouted >= most { (best_agreeing, most) = (trial, sprouted) }
-      :retest(_) => {}
+  agreeing = tried.filter(entry => entry.trial.verdict is :pass(_))
+  agreeing.max_by(entry => (entry.sprouted, entry.trial.set))?.trial
+}
+
+// A trial, and the number of seeds that sprouted in its tests.
+data Entry { trial: Trial, sprouted: Seeds }
+
+// Returns a trial for each candidate of `size` tests.
+fn try_all(size: Size, lot: Lot, between: Table) -> List<Entry> {
+  require size >= 2
+  claim every entry in result {
+    totals = totals_in(entry.trial.set, lot)
+    is_candidate(entry.trial.set, lot)
+      and totals.size == size
+      and between.gives(entry.trial.verdict, totals)
+      and entry.sprouted == totals.sum(total => total.sprouted)
+  }
+
+  claim every set in 1..512 {
+    if is_candidate(set, lot) and totals_in(set, lot).size == size {
+      result.any(entry => entry.trial.set == set)
     }
   }
 
-  lowest_uncovered else best_agreeing
+  var tried = List<Entry>()
+  for set in 1..all_tests(lot) + 1 {
+    if not is_in(lot.latest().number, set) { continue }
+    totals = totals_of(set, lot)
+    if totals.counts.size == size {
+      trial = Trial { set, verdict: between.judge(totals) }
+      tried.push(Entry { trial, sprouted: totals.total.sprouted })
+    }
+  }
+
+  tried
 }
 
 // The set has to have one of the lot's tests.

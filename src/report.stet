@@ -1,4 +1,6 @@
 // The report on all the lots, and how it's printed.
+part proofs/report
+
 import unicode
 import ./bounds { Level }
 import ./findings { Finding, Line, Remark, Standing }
@@ -50,7 +52,15 @@ pub fn Report.new(tested: [Lot], has_test_column: Bool, tables: Tables, level: L
       }
   }
 
-  Report { level, has_test_column, findings: tested.map(lot => Finding(lot, tables, level)) }
+  found = tested.map(lot => Finding(lot, tables, level))
+  prove every i, finding in found {
+    1 <= lines_of(found[..i + 1]).size <= lines_of(found).size
+      and lines_of(found)[lines_of(found[..i + 1]).size - 1] == finding.result_line
+  } by {
+    result_comes_last(found, i)
+  }
+
+  Report { level, has_test_column, findings: found }
 }
 
 pub fn Report.all_pass(self) -> Bool { @findings.all(finding => finding.standing() == :pass) }
