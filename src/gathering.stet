@@ -8,7 +8,11 @@ import ./sheet { Mistake }
 // One row of the trays file. `test` is none if the file has no such column.
 pub data Tray { lot: Text, test: TestNumber?, label: Text, count: Count, line: Size }
 
-pub fn Tray.test_number(self) -> TestNumber { @test else 1 }
+pub fn Tray.test_number(self) -> TestNumber {
+  claim if @test is some(number) { result == number } else { result == 1 }
+
+  @test else 1
+}
 
 // The trays that name this lot, in their order.
 pub spec fn trays_for(name: Str, trays: [Tray]) -> [Tray] { trays.filter(tray => tray.lot == name) }

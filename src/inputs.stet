@@ -36,8 +36,14 @@ spec fn is_tray_in(tray: Tray, record: Record) -> Bool {
 }
 
 spec fn is_row_in(row: Row, record: Record, compared: Compared) -> Bool {
-  record.has_number(compared.number_column, row.replicates)
-    and record.has_number(compared.size_column, row.seeds_each)
+  has_sizes = match compared {
+    :trays => record.has_number("trays", row.replicates)
+      and record.has_number("seeds_per_tray", row.seeds_each)
+    :tests => record.has_number("tests", row.replicates)
+      and record.has_number("seeds_per_test", row.seeds_each)
+  }
+
+  has_sizes
     and record.has_number("rate_from", row.rate_from)
     and record.has_number("rate_to", row.rate_to)
     and record.has_percent("max_gap", row.max_gap)

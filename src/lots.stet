@@ -25,7 +25,11 @@ pub data Test { number: TestNumber, trays: Group }
 pub data Lot { name: Text, tests: List<Test> }
   where 1 <= tests.size <= max_tests, every at, test in tests { test.number == at + 1 }
 
-pub fn Lot.latest(self) -> read Test { @tests[@tests.size - 1] }
+pub fn Lot.latest(self) -> read Test {
+  claim @tests.has(result) and @tests.all(test => test.number <= result.number)
+
+  @tests[@tests.size - 1]
+}
 
 pub fn Count.rate(self) -> Percent {
   claim (2 * result.units - 1) * @sown <= 20_000 * @sprouted < (2 * result.units + 1) * @sown

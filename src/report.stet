@@ -7,7 +7,7 @@ import ./findings { Finding, Line, Remark, Standing }
 import ./lots { Lot }
 import ./percent { Hundredths, Percent }
 import ./retests { Tables }
-import ./tolerance { Uncovered }
+import ./tolerance { Lookup, Uncovered, Verdict }
 
 pub type Report { level: Level, has_test_column: Bool, findings: List<Finding> }
 
@@ -52,7 +52,17 @@ pub fn Report.new(tested: [Lot], has_test_column: Bool, tables: Tables, level: L
       }
   }
 
-  found = tested.map(lot => Finding(lot, tables, level))
+  var found = List<Finding>()
+  for at, lot in tested {
+    invariant found.size == at
+    invariant every i in 0..at { found[i].is_about(tested[i], tables, level) }
+    invariant every i in 0..at {
+      (found[i].standing() == :pass) == findings.passes(tested[i], tables)
+    }
+
+    found.push(Finding(lot, tables, level))
+  }
+
   prove every i, finding in found {
     1 <= lines_of(found[..i + 1]).size <= lines_of(found).size
       and lines_of(found)[lines_of(found[..i + 1]).size - 1] == finding.result_line
@@ -82,6 +92,21 @@ spec fn is_worded(remark: Remark, words: Str) -> Bool {
   }
 }
 
+// Whether these cells have the figures that the remark's verdict rests on, or dashes if it has
+// none.
+spec fn shows_gap(remark: Remark, gap: Str, allowed: Str) -> Bool {
+  verdict: Verdict? = match remark {
+    :only_test(given) | :one_of_several(given) => given
+    :retested(outcome) => if outcome.ruling is :compared(given) { given } else { none }
+  }
+
+  if verdict is some(:pass(shown) | :retest(shown)) {
+    reads_as(gap, shown.gap) and reads_as(allowed, shown.allowed)
+  } else {
+    gap == "-" and allowed == "-"
+  }
+}
+
 // Whether a reader of these cells gets this line's figures and verdict.
 spec fn is_shown_by(line: Line, row: [Text], has_test_column: Bool) -> Bool {
   first = if has_test_column { 2 } else { 1 }
@@ -95,11 +120,7 @@ spec fn is_shown_by(line: Line, row: [Text], has_test_column: Bool) -> Bool {
     and reads_as(row[first + 4], line.bounds.lower)
     and reads_as(row[first + 5], line.bounds.upper)
     and is_worded(line.remark, row[first + 8])
-    and if line.remark.comparison() is some(shown) {
-      reads_as(row[first + 6], shown.gap) and reads_as(row[first + 7], shown.allowed)
-    } else {
-      row[first + 6] == "-" and row[first + 7] == "-"
-    }
+    and shows_gap(line.remark, row[first + 6], row[first + 7])
 }
 
 pub fn Report.text(self) -> Text {
@@ -196,7 +217,7 @@ fn verdict_cell(remark: Remark) -> Text {
       :trays_disagree(number) => "RETEST: the trays of test {number} disagree"
       :test_not_covered(number, reason) => "NOT COVERED: test {number}: {explain(reason)}"
       :compared(:not_covered(:unequal_sizes)) => "NOT COVERED: the tests differ in size"
-      :compared(:not_covered(:no_row(tolerance.Lookup { replicates, seeds_each, average }))) =>
+      :compared(:not_covered(:no_row(Lookup { replicates, seeds_each, average }))) =>
         "NOT COVERED: no row for {replicates} tests of {seeds_each} seeds at {average}%"
       :compared(:pass(_)) => "pass"
       :compared(:retest(_)) => "RETEST: the tests disagree"
