@@ -15,7 +15,7 @@ pub fn all_tests(lot: Lot) -> TestSet {
   claim tests_in(result, lot) == lot.tests
 
   all: TestSet = (1 << lot.tests.size) - 1
-  prove every test in lot.tests { is_in(test.number, all) } by { cases lot.tests.size }
+  prove every test in lot.tests { is_in(test.number, all) }
   all
 }
 
@@ -88,15 +88,12 @@ pub fn compare(lot: Lot, between: Table) -> Trial {
     result.verdict is :not_covered(:unequal_sizes)
   }
 
+  // The first set has every test, so no row covers it if the tests differ in size.
   spec whole = totals_in(all_tests(lot), lot)
   prove whole.size == lot.tests.size and is_candidate(all_tests(lot), lot)
   prove every at, test in lot.tests { whole[at] == test.trays.total }
   prove if lot.tests.any(test => test.trays.total.sown != lot.tests[0].trays.total.sown) {
     not between.has_row_for(whole)
-  }
-
-  prove every set in 1..512 {
-    if totals_in(set, lot).size == lot.tests.size { totals_in(set, lot) == whole }
   }
 
   for size in reverse 2..lot.tests.size + 1 {

@@ -87,7 +87,15 @@ pub fn gather(trays: [Tray]) -> List<Lot> {
 
   // Otherwise an empty export would look like a run in which every lot passed.
   if trays.is_empty() { fail Mistake { line: 1, message: "there are no trays" } }
-  so_far.piles.values().map(pile => pile.lot())
+  piles = so_far.piles.values()
+
+  // Each tray's lot has a pile, so what's true of all the piles is true of all the lots.
+  prove every tray in trays {
+    piles.any(pile => pile.name == tray.lot and pile.trays == trays_for(tray.lot, trays))
+      and seeds_for(tray.lot, trays) <= max_seeds
+  }
+
+  piles.map(pile => pile.lot())
 }
 
 // The trays of one lot that have been read so far, and the number of seeds in them.

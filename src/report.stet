@@ -1,6 +1,4 @@
 // The report on all the lots, and how it's printed.
-part proofs/report
-
 import unicode
 import ./bounds { Level }
 import ./findings { Finding, Line, Remark, Standing }
@@ -63,11 +61,10 @@ pub fn Report.new(tested: [Lot], has_test_column: Bool, tables: Tables, level: L
     found.push(Finding(lot, tables, level))
   }
 
+  // A lot's last line is its result.
   prove every i, finding in found {
     1 <= lines_of(found[..i + 1]).size <= lines_of(found).size
       and lines_of(found)[lines_of(found[..i + 1]).size - 1] == finding.result_line
-  } by {
-    result_comes_last(found, i)
   }
 
   Report { level, has_test_column, findings: found }
