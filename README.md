@@ -93,29 +93,36 @@ count each lot once, by its result.
 
 ## How far to trust it
 
-Proved, for any two files and any level:
+Proved, for any files and any level:
 
 - **Reading.** Unless the run is refused, each row that isn't blank becomes one tray or one row of
-  the table, with the names and numbers that stand under its headings. No lot or tray has a blank
+  its table, with the names and numbers that stand under its headings. No lot or tray has a blank
   name.
-- **Gathering.** Every tray counts once, toward the lot that it names, and each lot appears once.
-  Trays that were read are refused just when there are none, one is listed twice, a lot is spelled
-  two ways, or a lot has more than 10^14 seeds.
-- **Verdicts.** A lot gets a retest just when a row covers it and two of its trays differ by more
-  than that row allows. It passes just when a row covers it and no two do. So a lot with no row
-  never passes.
-- **Gaps.** The gap beside a verdict is the lot's own, rounded up to 0.01. The allowance is the
-  covering row's, and the two never contradict the verdict.
+- **Gathering.** Every tray counts once, toward the lot and test that it names, and each lot appears
+  once. Trays that were read are refused just when there are none, one is listed twice in a test, a
+  lot is spelled two ways, a lot has a test missing, or a lot has more than 10^14 seeds.
+- **Verdicts.** A test's trays disagree just when a row covers it and two of them differ by more
+  than that row allows. They agree just when a row covers it and no two do. A lot of one test passes
+  just when they agree and gets a retest just when they disagree, so with no row it never passes.
+- **Results.** A retested lot's result, and the tests that it's about, follow the five steps above.
+  It passes only if every test is covered, the latest test's trays agree, and the reported set
+  includes the latest test and agrees by the `--between` table.
+- **Gaps.** The gap beside a verdict is that row's own, between its trays or between its tests,
+  rounded up to 0.01. The allowance is the covering row's, and the two never contradict the verdict.
 - **Bounds.** The lower bound is the exact binomial bound rounded down to 0.01%, and the upper one
   is the exact bound rounded up. When no seeds sprout the lower is 0, when all do the upper is 100,
   and the other is still exact. The search for them always ends.
-- **The report.** It has one row for each lot. The cells hold that lot's own name, counts, rate, gap
-  and allowance, and its bounds at the chosen level, each under the right heading. The verdict reads
-  "pass" just for a pass, "RETEST" just for a retest, and otherwise starts with "NOT COVERED". The
-  summary counts just the passes as within tolerance.
+- **The report.** It has one row for a lot of one test. A lot of several has one for each test,
+  even if the result leaves it out, and then one for the result. The cells hold the lot's name, that
+  row's own counts, rate, gap and allowance, and the bounds for those counts at the chosen level,
+  each under the right heading. A lot's last verdict reads "pass" just for a pass, starts with
+  "RETEST" just for a retest, and otherwise starts with "NOT COVERED". Its other rows say only
+  whether that test's trays agree, disagree or aren't covered, and never "pass". The summary counts
+  each lot once, and just the passes as within tolerance.
 - **The command.** Once the command line is accepted, it exits with 0 or 1 only after printing the
-  whole report on the two files that were named, and with 0 just when every lot passes. It exits
-  with 2 just when a file is unreadable or refused, and then prints no report.
+  whole report on the files that were named, and with 0 just when every lot passes. It exits with 2
+  just when a file is unreadable or refused, or a retested lot has no `--between`, and then prints
+  no report.
 
 Those proofs are about runs that end. They don't rule out a crash, which is left to tests and to the
 checks on indexes and arithmetic that are made at run time. They take Stet's libraries as given:
@@ -126,14 +133,16 @@ Only tested:
 - That a well-formed file is accepted, and the wording and line number of each mistake.
 - Which names of lots, trays or columns count as two spellings of one, and which count as blank.
 - The check for rows hidden by stray quotes.
-- The order of the lots, the title with its level, the summary's other counts, the words after
-  "NOT COVERED", and that the page has nothing else on it.
+- The order of the lots, the title with its level, the summary's other counts, how the Test cell
+  lists its tests, the words after "RETEST" or "NOT COVERED", and that the page has nothing else on
+  it.
 - That a mistake in the command line exits with 2.
 
-test/model.py checks the built program's figures, verdicts, title, summary and exit code for 900
-random lots against a separate, slow calculation.
+test/model.py checks the built program's figures, verdicts, title, summary and exit code against a
+separate, slow calculation, for 900 random lots of one test and 900 of up to nine.
 
 A lot of 400 seeds takes well under a millisecond, and one of a million under a second. The
 arithmetic is exact, so counts far beyond any real test are slow: a billion seeds can take half a
-minute, and trillions can take far longer. Checking the table takes time that grows with the square
-of its length: under 0.1 s for 10,000 rows, but about 17 s for 160,000.
+minute, and trillions can take far longer. Each row of a retested lot takes its own such time.
+Checking a table takes time that grows with the square of its length: under 0.1 s for 10,000 rows,
+but about 17 s for 160,000.
