@@ -46,10 +46,10 @@ your lab's own table.
 
 ## Retests
 
-To enter a retest, give the trays file a `test` column, with a whole number from 1 to 9 in every row.
-A lot's tests count up from 1, with none missing. The rows may come in any order, and a tray's name
-may repeat in another test. If any lot has several tests, `--between` has to give the lab's table for
-comparing them:
+To enter a retest, give the trays file a `test` column, with a whole number from 1 to 9 in every
+row. A lot's tests count up from 1, with none missing. The rows may come in any order, and a tray's
+name may repeat in another test. If any lot has several tests, `--between` has to give the lab's
+table for comparing them:
 
     $ out/germcheck samples/retests.csv --table samples/table.csv --between samples/between.csv
     Germination in percent, with exact two-sided 95% confidence bounds
@@ -80,8 +80,8 @@ that applies:
 3. NOT COVERED, if the tests differ in the number of seeds sown.
 4. The sets of tests that include the latest are compared: all the tests, then every set of one
    fewer, and so on down to pairs. An earlier test takes part even if its trays disagreed. A set is
-   looked up by its overall rate, rounded as above, and agrees if its highest and lowest tests differ
-   by no more than its row allows. At each size:
+   looked up by its overall rate, rounded as above, and agrees if its highest and lowest tests
+   differ by no more than its row allows. At each size:
    - NOT COVERED, if any set has no row. The lowest such rate is given.
    - Otherwise a pass, if any set agrees. The one with the highest rate is chosen, and in a tie the
      one with later tests, comparing from the latest back.

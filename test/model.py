@@ -60,7 +60,7 @@ def rate_of(trays):
 
 
 def expected_result(tests, table, between):
-    """Returns the numbers of the tests that a retested lot's result is about, its words and its gap."""
+    """Returns the tests that a retested lot's result is about, its words and its gap."""
     numbers = sorted(tests)
     *earlier, latest = numbers
     words = {number: expected_verdict(tests[number], table)[0] for number in numbers}
