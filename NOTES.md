@@ -2,11 +2,7 @@
 
 ## Open questions about the spec
 
-- **Does a retest clear a test whose trays disagreed?** SPEC.md marks any such lot for a retest. The
-  ticket on retests lets earlier tests take part in the result even so, and that's followed: only
-  the latest test's trays have to agree, and a passing result can include the earlier test's seeds.
-- **What follows a RETEST on test 9?** Tests are numbered up to 9, so a tenth can't be entered. The
-  result still reads RETEST.
+None.
 
 ## Rules that must always hold
 
@@ -18,17 +14,22 @@
    reported set includes the latest test and agrees by the lab's table for comparing tests. No other
    row of that lot says "pass".
 4. The printed bounds never claim more than their row's counts support: the lower one is the exact
-   bound rounded down, and the upper one is the exact bound rounded up.
+   bound rounded down, and the upper one is the exact bound rounded up. That's so with `--whole`
+   too, where only the rate goes to the nearest.
 5. When no seeds sprout the lower bound is 0, when all do the upper bound is 100, and the other
    bound is still exact.
 6. Every tray counts once, in the row of its own lot and test, even if the result leaves that test
    out. A mistake in a file stops the run, and no lot gets a verdict from part of a file.
+7. `--whole` changes no verdict, no choice of tests, no count, and neither the summary nor the exit
+   code. Without it, the report has its usual title and two decimals.
 
 ## Other rules that a user would notice
 
 - Lots are listed in the order that they first appear, and a lot's rows needn't be together.
 - The rate is printed to the nearest 0.01%, halves up. The gap is printed rounded up, and is never
   rounded for the verdict.
+- With `--whole`, every row's Rate, Lower and Upper are whole numbers. The rate is rounded once,
+  from the counts, with halves up. Gap, Allowed and the title's level keep their decimals.
 - At 95%, each bound gets 2.5%. That stays so when no seeds sprout or all of them do.
 - A lot that needs a retest, or isn't covered, still gets its rate and bounds.
 - Spaces around a cell, blank rows and the case of column names are ignored.
@@ -41,8 +42,9 @@
   those with a look-alike letter from another alphabet, or a curly apostrophe for a straight one. A
   mistyped lot name, or a ditto mark saved as one, makes a second lot with a verdict of its own,
   unless that leaves either lot with a test missing.
-- A file with two `test` columns is refused. A lot with a test missing is refused at the line of its
-  first tray from a later test.
+- A column headed `test` always holds test numbers, and a file with two is refused. A lot with a
+  test missing is refused at the line of its first tray from a later test.
+- A RETEST on test 9 stands, and there's no tenth test.
 - A quoted cell that runs over several lines is refused if it has enough commas for a row: 3 in the
   trays file, with or without a `test` column, and 4 in either table. Two ditto marks (") would
   otherwise hide the rows between them.
