@@ -1,5 +1,6 @@
 import ./samples { between_table, group_of, lot_with }
 import ./tolerance { Comparison, Lookup }
+import ./percent
 
 // Compares tests of 400 seeds, and returns the set that it ends with and the verdict on that set.
 fn compared(sprouted: [Int]) -> (List<Int>, Verdict) {
@@ -9,7 +10,7 @@ fn compared(sprouted: [Int]) -> (List<Int>, Verdict) {
   (numbers, trial.verdict)
 }
 
-fn no_row(tests: Size, average: tolerance.WholePercent) -> Verdict {
+fn no_row(tests: Size, average: percent.WholePercent) -> Verdict {
   :not_covered(:no_row(Lookup { replicates: tests, seeds_each: 400, average }))
 }
 

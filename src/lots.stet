@@ -1,5 +1,5 @@
 // A lot of seed, its tests, and the trays that were sown for each.
-import ./percent { Percent }
+import ./percent { Percent, WholePercent }
 
 // This is no rule of the lab's. It keeps a count times `percent.whole` inside an Int.
 pub const max_seeds = 100_000_000_000_000
@@ -35,6 +35,14 @@ pub fn Count.rate(self) -> Percent {
   claim (2 * result.units - 1) * @sown <= 20_000 * @sprouted < (2 * result.units + 1) * @sown
 
   percent.nearest(@sprouted, @sown)
+}
+
+// Returns the rate to the nearest whole percent. A half goes up. Rounding `rate()` again would take
+// 89.496 up to 90.
+pub fn Count.whole_rate(self) -> WholePercent {
+  claim (2 * result - 1) * @sown <= 200 * @sprouted < (2 * result + 1) * @sown
+
+  (200 * @sprouted + @sown) / (2 * @sown)
 }
 
 // The counts come from one lot, so their total is within `max_seeds`.

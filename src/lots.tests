@@ -14,3 +14,11 @@ test "the spread is between the best and the worst tray, wherever they are" {
 }
 
 test "the largest total has a rate" { expect group_of(max_seeds, [max_seeds]).total.rate() == 100 }
+
+test "a whole rate is rounded once, from the counts, and a half goes up" {
+  expect Count { sown: 400, sprouted: 351 }.whole_rate() == 88
+  expect Count { sown: 400, sprouted: 370 }.whole_rate() == 93
+
+  just_under_half = Count { sown: 238, sprouted: 213 }
+  expect just_under_half.rate() == 89.5 and just_under_half.whole_rate() == 89
+}

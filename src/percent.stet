@@ -1,7 +1,8 @@
-// Percentages, to the two decimal places that the report prints.
+// Percentages, to the two decimal places that the report prints, or whole.
 
 pub type Percent = Hundredths where 0 <= it <= 100
 pub type Hundredths = Decimal(2)
+pub type WholePercent = Int where 0 <= it <= 100
 
 // The number of units in 100%.
 pub const whole = 10_000

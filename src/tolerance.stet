@@ -1,8 +1,6 @@
 // A tolerance table of the lab's, and the verdict that it gives on a group of counts.
 import ./lots { Count, Group, Seeds }
-import ./percent { Percent }
-
-pub type WholePercent = Int where 0 <= it <= 100
+import ./percent { Percent, WholePercent }
 
 // The largest gap that's allowed between the best and worst of `replicates` counts of `seeds_each`
 // seeds, when the average rate is from `rate_from` to `rate_to`, both included.
@@ -123,13 +121,6 @@ pub fn Table.add(edit self, row: Row) {
   @rows.push(row)
 }
 
-// Returns the rate to the nearest whole percent. A half goes up.
-fn average(total: Count) -> WholePercent {
-  claim (2 * result - 1) * total.sown <= 200 * total.sprouted < (2 * result + 1) * total.sown
-
-  (200 * total.sprouted + total.sown) / (2 * total.sown)
-}
-
 fn Row.answers(self, lookup: Lookup) -> Bool {
   @replicates == lookup.replicates
     and @seeds_each == lookup.seeds_each
@@ -159,7 +150,7 @@ pub fn Table.judge(self, group: Group) -> Verdict {
   claim if result is :not_covered(reason) { is_true_of(reason, group.counts) }
 
   seeds_each = group.seeds_each() else return :not_covered(:unequal_sizes)
-  lookup = Lookup { replicates: group.counts.size, seeds_each, average: average(group.total) }
+  lookup = Lookup { replicates: group.counts.size, seeds_each, average: group.total.whole_rate() }
   row = @rows.first_where(each_row => each_row.answers(lookup))
     else return :not_covered(:no_row(lookup))
 
