@@ -1,4 +1,4 @@
-// germcheck TRAYS --table TABLE [--between TABLE] [--confidence PERCENT]
+// germcheck TRAYS --table TABLE [--between TABLE] [--confidence PERCENT] [--whole]
 //
 // All the files are read and checked in full before anything is printed.
 import cli
@@ -7,7 +7,7 @@ import system
 import ./bounds { Level }
 import ./inputs
 import ./lots { Lot }
-import ./report { Report }
+import ./report { Precision, Report }
 import ./retests { Tables }
 import ./sheet { Mistake }
 import ./tolerance { Table }
@@ -20,6 +20,7 @@ data Options {
   tolerances: cli.File,  // CSV with the columns trays, seeds_per_tray, rate_from, rate_to, max_gap
   between: cli.File?,  // CSV with the columns tests, seeds_per_test, rate_from, rate_to, max_gap
   confidence: Level = 95,  // the confidence level, in percent
+  whole: Bool,  // print Rate, Lower and Upper in whole percents, for the certificate
 }
 
 Options is cli.Cli {
@@ -98,7 +99,9 @@ fn run(options: Options) -> u8 {
   // 0 and 1 come only after the whole report, and 0 just when every lot in it passes.
   claim if result <= 1 {
     any assess(asked) returned findings {
-      asked == options and io.printed() == findings.text() and (result == 0) == findings.all_pass()
+      asked == options
+        and io.printed() == findings.text(if options.whole { :whole } else { :two_decimals })
+        and (result == 0) == findings.all_pass()
     }
   }
 
@@ -113,7 +116,8 @@ fn run(options: Options) -> u8 {
     return io.report(2, "germcheck: {system.unquoted_line(e.message)}")
   }
 
-  io.write_stdout(findings.text()) catch e {
+  precision: Precision = if options.whole { :whole } else { :two_decimals }
+  io.write_stdout(findings.text(precision)) catch e {
     return io.report(3, "germcheck: the report is incomplete: {e}")
   }
 

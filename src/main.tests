@@ -383,3 +383,149 @@ test "a row with no test number is refused" with scenarios {
   rows: List<Text> = ["Oats-7,1,1,100,90\n", "Oats-7,,2,100,90\n"]
   expect_with_lab_tables(rows, "--between between", refusal("trays: line 3: test is blank"))
 }
+
+// Returns a trays file with no test column, from each lot's name, tray size and counts.
+fn trays_file(lots: [(Str, Int, List<Int>)]) -> Text {
+  var text = "lot,tray,sown,sprouted\n"
+  for (name, sown, counts) in lots {
+    for at, sprouted in counts { text.add("{name},{at + 1},{sown},{sprouted}\n") }
+  }
+
+  text
+}
+
+test "--whole prints whole percents, and without it they have two decimals" with scenarios {
+  trays = trays_file([
+    ("Wheat-12", 100, [91, 94, 92, 93]),
+    ("Oats-7", 100, [96, 79, 88, 88]),
+    ("Barley-5", 100, [82, 80, 83, 80]),
+  ])
+  whole = """
+    Germination in whole percents, with exact two-sided 95% confidence bounds
+
+    Lot       Trays  Sown  Sprouted  Rate  Lower  Upper    Gap  Allowed  Verdict
+    Wheat-12      4   400       370    93     89     95   3.00    11.00  pass
+    Oats-7        4   400       351    88     84     91  17.00    14.00  RETEST
+    Barley-5      4   400       325    81     77     85   3.00    14.00  pass
+
+    3 lots: 2 within tolerance, 1 to retest, 0 not covered by the table
+
+    """
+  usual = """
+    Germination in percent, with exact two-sided 95% confidence bounds
+
+    Lot       Trays  Sown  Sprouted   Rate  Lower  Upper    Gap  Allowed  Verdict
+    Wheat-12      4   400       370  92.50  89.46  94.89   3.00    11.00  pass
+    Oats-7        4   400       351  87.75  84.12  90.80  17.00    14.00  RETEST
+    Barley-5      4   400       325  81.25  77.07  84.96   3.00    14.00  pass
+
+    3 lots: 2 within tolerance, 1 to retest, 0 not covered by the table
+
+    """
+  with_tool(() => {
+    write_file("trays", trays)
+    write_file("table", sample_table)
+    expect run_command("trays --table table --whole")
+      == CommandResult { exit_code: 1, stdout: whole }
+    expect run_command("trays --table table") == CommandResult { exit_code: 1, stdout: usual }
+  })
+}
+
+test "whole percents are right when all, none or nearly so sprout" with scenarios {
+  trays = trays_file([
+    ("Rye-3", 100, [100, 100, 100, 100]),
+    ("Flax-9", 100, [0, 0, 0, 0]),
+    ("Kale-2", 100, [100, 99, 100, 99]),
+    ("Sedge-1", 100, [0, 1, 0, 1]),
+  ])
+  stdout = """
+    Germination in whole percents, with exact two-sided 95% confidence bounds
+
+    Lot      Trays  Sown  Sprouted  Rate  Lower  Upper   Gap  Allowed  Verdict
+    Rye-3        4   400       400   100     99    100  0.00     5.00  pass
+    Flax-9       4   400         0     0      0      1  0.00     5.00  pass
+    Kale-2       4   400       398   100     98    100  1.00     5.00  pass
+    Sedge-1      4   400         2     1      0      2  1.00     5.00  pass
+
+    4 lots: 4 within tolerance, 0 to retest, 0 not covered by the table
+
+    """
+  with_tool(() => {
+    write_file("trays", trays)
+    write_file("table", sample_table)
+    expect run_command("--whole trays --table table") == CommandResult { stdout }
+  })
+}
+
+test "a whole rate goes by the counts, and the level keeps its decimals" with scenarios {
+  trays = trays_file([("Pea-4", 119, [106, 107])])
+  stdout = """
+    Germination in whole percents, with exact two-sided 92.5% confidence bounds
+
+    Lot    Trays  Sown  Sprouted  Rate  Lower  Upper  Gap  Allowed  Verdict
+    Pea-4      2   238       213    89     85     93    -        -  NOT COVERED: no row for 2 x 119 seeds at 89%
+
+    1 lot: 0 within tolerance, 0 to retest, 1 not covered by the table
+
+    """
+  with_tool(() => {
+    write_file("trays", trays)
+    write_file("table", sample_table)
+    expect run_command("trays --table table -c 92.5 --whole")
+      == CommandResult { exit_code: 1, stdout }
+  })
+}
+
+test "Gap and Allowed keep their decimals with --whole" with scenarios {
+  trays = trays_file([("Bean-1", 30, [26, 26, 22, 26]), ("Bean-2", 30, [27, 24, 22, 27])])
+  stdout = """
+    Germination in whole percents, with exact two-sided 95% confidence bounds
+
+    Lot     Trays  Sown  Sprouted  Rate  Lower  Upper    Gap  Allowed  Verdict
+    Bean-1      4   120       100    83     75     90  13.34    16.60  pass
+    Bean-2      4   120       100    83     75     90  16.67    16.60  RETEST
+
+    2 lots: 1 within tolerance, 1 to retest, 0 not covered by the table
+
+    """
+  with_tool(() => {
+    write_file("trays", trays)
+    write_file("table", "trays,seeds_per_tray,rate_from,rate_to,max_gap\n4,30,80,100,16.6\n")
+    expect run_command("trays --table table --whole") == CommandResult { exit_code: 1, stdout }
+  })
+}
+
+test "every row of a retested lot has whole percents" with scenarios {
+  tests = [
+    test_rows("Wheat-12", 1, [90, 88, 90, 91]),
+    test_rows("Barley-5", 1, [90, 72, 82, 81]),
+    test_rows("Barley-5", 2, [99, 97, 99, 100]),
+    test_rows("Barley-5", 3, [100, 98, 100, 100]),
+  ]
+  stdout = """
+    Germination in whole percents, with exact two-sided 95% confidence bounds
+
+    Lot       Test  Trays  Sown  Sprouted  Rate  Lower  Upper    Gap  Allowed  Verdict
+    Wheat-12     1      4   400       359    90     86     93   3.00    11.00  pass
+    Barley-5     1      4   400       325    81     77     85  18.00    14.00  (trays disagree)
+    Barley-5     2      4   400       395    99     97    100   3.00     5.00  (trays agree)
+    Barley-5     3      4   400       398   100     98    100   2.00     5.00  (trays agree)
+    Barley-5   2+3      8   800       793    99     98    100   0.75     4.00  pass
+
+    2 lots: 2 within tolerance, 0 to retest, 0 not covered by the table
+
+    """
+  with_tool(() => {
+    write_file("trays", "lot,test,tray,sown,sprouted\n" + tests.join(""))
+    write_file("table", sample_table)
+    write_file("between", sample_between)
+    expect run_command("trays --table table --between between --whole") == CommandResult { stdout }
+  })
+}
+
+test "--whole takes no value" with scenarios {
+  with_tool(() => {
+    run = run_command("trays -t table --whole={each("yes", "1", "false")}")
+    expect run.exit_code == 2 and run.stdout == "" and run.stderr.contains("--whole")
+  })
+}

@@ -1,13 +1,16 @@
 // The report on all the lots, and how it's printed.
 import unicode
-import ./bounds { Level }
+import ./bounds { Bounds, Level }
 import ./findings { Finding, Line, Remark, Standing }
-import ./lots { Lot }
+import ./lots { Count, Lot }
 import ./percent { Hundredths, Percent }
 import ./retests { Tables }
 import ./tolerance { Lookup, Uncovered, Verdict }
 
 pub type Report { level: Level, has_test_column: Bool, findings: List<Finding> }
+
+// How the rate and its bounds are printed. It has no part in what's found.
+pub type Precision = two_decimals | whole
 
 const later_headings: List<Text> = [
   "Trays", "Sown", "Sprouted", "Rate", "Lower", "Upper", "Gap", "Allowed", "Verdict",
@@ -39,15 +42,17 @@ pub fn Report.new(tested: [Lot], has_test_column: Bool, tables: Tables, level: L
 
   // The word that a technician reads in a lot's last row is the one that the tables give that lot.
   claim every i, lot in tested {
-    row = result.rows()[lines_of(result.findings[..i + 1]).size]
-    words = row[row.size - 1]
-    counts = lot.latest().trays.counts
-    row[0] == lot.name
-      and (words == "pass") == findings.passes(lot, tables)
-      and if lot.tests.size == 1 {
-        (words == "RETEST") == tables.trays.demands_retest(counts)
-          and words.starts_with("NOT COVERED") == not tables.trays.has_row_for(counts)
-      }
+    every precision: Precision {
+      row = result.rows(precision)[lines_of(result.findings[..i + 1]).size]
+      words = row[row.size - 1]
+      counts = lot.latest().trays.counts
+      row[0] == lot.name
+        and (words == "pass") == findings.passes(lot, tables)
+        and if lot.tests.size == 1 {
+          (words == "RETEST") == tables.trays.demands_retest(counts)
+            and words.starts_with("NOT COVERED") == not tables.trays.has_row_for(counts)
+        }
+    }
   }
 
   var found = List<Finding>()
@@ -104,8 +109,30 @@ spec fn shows_gap(remark: Remark, gap: Str, allowed: Str) -> Bool {
   }
 }
 
+// Whether these cells have the line's rate, to the nearest, and its bounds, rounded outward.
+spec fn shows_percents(
+  line: Line,
+  precision: Precision,
+  rate: Str,
+  lower: Str,
+  upper: Str,
+) -> Bool {
+  Count { sown, sprouted } = line.total
+  match precision {
+    :two_decimals => reads_as(rate, line.total.rate())
+      and reads_as(lower, line.bounds.lower)
+      and reads_as(upper, line.bounds.upper)
+    :whole => parsed_int(rate) is some(nearest)
+      and (2 * nearest - 1) * sown <= 200 * sprouted < (2 * nearest + 1) * sown
+      and parsed_int(lower) is some(low)
+      and 100 * low <= line.bounds.lower.units < 100 * (low + 1)
+      and parsed_int(upper) is some(high)
+      and 100 * (high - 1) < line.bounds.upper.units <= 100 * high
+  }
+}
+
 // Whether a reader of these cells gets this line's figures and verdict.
-spec fn is_shown_by(line: Line, row: [Text], has_test_column: Bool) -> Bool {
+spec fn is_shown_by(line: Line, row: [Text], has_test_column: Bool, precision: Precision) -> Bool {
   first = if has_test_column { 2 } else { 1 }
   row.size == first + 9
     and row[0] == line.name
@@ -113,20 +140,19 @@ spec fn is_shown_by(line: Line, row: [Text], has_test_column: Bool) -> Bool {
     and parsed_int(row[first]) == line.trays
     and parsed_int(row[first + 1]) == line.total.sown
     and parsed_int(row[first + 2]) == line.total.sprouted
-    and reads_as(row[first + 3], line.total.rate())
-    and reads_as(row[first + 4], line.bounds.lower)
-    and reads_as(row[first + 5], line.bounds.upper)
+    and shows_percents(line, precision, row[first + 3], row[first + 4], row[first + 5])
     and is_worded(line.remark, row[first + 8])
     and shows_gap(line.remark, row[first + 6], row[first + 7])
 }
 
-pub fn Report.text(self) -> Text {
-  claim result.contains(unicode.format_table(@rows(), @alignments()))
+pub fn Report.text(self, precision: Precision) -> Text {
+  claim result.contains(unicode.format_table(@rows(precision), @alignments()))
   claim result.ends_with(@summary())
 
   level = @level.text().without_trailing_zeros()
-  "Germination in percent, with exact two-sided {level}% confidence bounds\n\n"
-    + "{unicode.format_table(@rows(), @alignments())}\n{@summary()}"
+  unit = if precision == :whole { "whole percents" } else { "percent" }
+  "Germination in {unit}, with exact two-sided {level}% confidence bounds\n\n"
+    + "{unicode.format_table(@rows(precision), @alignments())}\n{@summary()}"
 }
 
 fn Report.headings(self) -> List<Text> {
@@ -139,7 +165,7 @@ fn Report.alignments(self) -> List<unicode.Align> {
   List.filled_by(@headings().size - 1, at => if at == 0 { unicode.Align.left } else { :right })
 }
 
-fn Report.rows(self) -> List<List<Text>> {
+fn Report.rows(self, precision: Precision) -> List<List<Text>> {
   spec lines = lines_of(@findings)
   claim result.size == lines.size + 1
   claim result[0]
@@ -152,11 +178,13 @@ fn Report.rows(self) -> List<List<Text>> {
       ["Lot", "Trays", "Sown", "Sprouted", "Rate", "Lower", "Upper", "Gap", "Allowed", "Verdict"]
     }
 
-  claim every i, line in lines { is_shown_by(line, result[i + 1], @has_test_column) }
+  claim every i, line in lines {
+    is_shown_by(line, result[i + 1], @has_test_column, precision)
+  }
 
   var rows: List<List<Text>> = [@headings()]
   for line in @findings.flat_map(finding => finding.test_lines + [finding.result_line]) {
-    rows.push(cells(line, @has_test_column))
+    rows.push(cells(line, @has_test_column, precision))
   }
 
   rows
@@ -180,22 +208,33 @@ fn Report.count(self, standing: Standing) -> Int {
   @findings.count(finding => finding.standing() == standing)
 }
 
-fn cells(line: Line, has_test_column: Bool) -> List<Text> {
-  claim is_shown_by(line, result, has_test_column)
+fn cells(line: Line, has_test_column: Bool, precision: Precision) -> List<Text> {
+  claim is_shown_by(line, result, has_test_column, precision)
 
   first: List<Text> = if has_test_column { [line.name, test_cell(line)] } else { [line.name] }
+  (rate, lower, upper) = percent_cells(line, precision)
   comparison = line.remark.comparison()
   first + [
     "{line.trays}",
     "{line.total.sown}",
     "{line.total.sprouted}",
-    line.total.rate().text(),
-    line.bounds.lower.text(),
-    line.bounds.upper.text(),
+    rate,
+    lower,
+    upper,
     if comparison is some(shown) { shown.gap.text() } else { "-" },
     if comparison is some(shown) { shown.allowed.text() } else { "-" },
     verdict_cell(line.remark),
   ]
+}
+
+// Returns the cells for Rate, Lower and Upper. Whole bounds are rounded outward too, since the
+// nearest could claim more than the counts support.
+fn percent_cells(line: Line, precision: Precision) -> (Text, Text, Text) {
+  Bounds { lower, upper } = line.bounds
+  match precision {
+    :two_decimals => (line.total.rate().text(), lower.text(), upper.text())
+    :whole => ("{line.total.whole_rate()}", "{lower.to_int(:floor)}", "{upper.to_int(:ceiling)}")
+  }
 }
 
 fn test_cell(line: Line) -> Text { line.tests.map(number => "{number}").join("+") }

@@ -15,7 +15,7 @@ test "each lot has a line, and the verdicts are counted" {
   trays = Group([Count { sown: 5, sprouted: 0 }, Count { sown: 4, sprouted: 0 }])
   uneven = lot_with([trays])
   tested = [lot_of(5, [2, 3]), lot_of(5, [1, 4]), lot_of(5, [5, 5]), uneven]
-  expect Report(tested, false, lenient_tables(), 95).text() == """
+  expect Report(tested, false, lenient_tables(), 95).text(:two_decimals) == """
     Germination in percent, with exact two-sided 95% confidence bounds
 
     Lot  Trays  Sown  Sprouted    Rate  Lower   Upper    Gap  Allowed  Verdict
@@ -40,7 +40,7 @@ test "a retested lot has a row for each test and one for its result, and counts 
   retested = lot_with([group_of(5, [1, 4]), group_of(5, [2, 3])])
   report = Report([retested, lot_of(5, [2, 3])], true, lenient_tables(), 95)
   expect report.all_pass()
-  expect report.text() == """
+  expect report.text(:two_decimals) == """
     Germination in percent, with exact two-sided 95% confidence bounds
 
     Lot  Test  Trays  Sown  Sprouted   Rate  Lower  Upper    Gap  Allowed  Verdict
@@ -63,13 +63,29 @@ test "a result that isn't a pass says why, and spoils the run" {
   )
   lot = lot_with([group_of(5, first), group_of(5, second)])
   report = Report([lot], true, lenient_tables(), 95)
-  expect report.text().lines()[5].ends_with(words) and not report.all_pass()
+  expect report.text(:two_decimals).lines()[5].ends_with(words) and not report.all_pass()
 }
 
 test "a lot's name can't forge a line or hide its verdict" {
   lot = Lot { ..lot_of(5, [5]), name: "A  pass\n\u{1b}[8m" }
-  text = Report([lot], false, lenient_tables(), 99.5).text()
+  text = Report([lot], false, lenient_tables(), 99.5).text(:two_decimals)
   expect text.lines().size == 6
   expect not text.contains("\u{1b}")
   expect text.contains(" 99.5% ")
+}
+
+fn whole_percents_of(sown: Int, sprouted: Int, level: Level) -> Text {
+  report = Report([lot_of(sown, [sprouted])], false, lenient_tables(), level)
+  report.rows(:whole)[1][4..7].join(" ")
+}
+
+test "whole bounds are rounded outward, even where the nearest is inward" {
+  expect whole_percents_of(10, 5, 95) == "50 18 82"       // 18.70, 81.30
+  expect whole_percents_of(800, 800, 95) == "100 99 100"  // 99.53
+  expect whole_percents_of(800, 0, 95) == "0 0 1"         // 0.47
+}
+
+test "a bound that's exactly a whole percent isn't moved" {
+  expect whole_percents_of(2, 2, 98) == "100 10 100"
+  expect whole_percents_of(2, 1, 96.02) == "50 1 99"
 }
