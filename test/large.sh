@@ -30,6 +30,15 @@ largest 1 100000000000000 100000000000000 100.00 99.99 100.00 0.00 0.00 pass
 10,003 lots: 10,003 within tolerance, 0 to retest, 0 not covered by the table
 END
 
+"$PROGRAM" trays.csv --table table.csv --whole | tr -s ' ' | tail -n 5 > out
+diff - out <<'END'
+wide 100000 10000000 9000000 90 89 91 10.00 20.00 pass
+huge 1 100000000 50000000 50 49 51 0.00 0.00 pass
+largest 1 100000000000000 100000000000000 100 99 100 0.00 0.00 pass
+
+10,003 lots: 10,003 within tolerance, 0 to retest, 0 not covered by the table
+END
+
 awk 'BEGIN {
   print "tests,seeds_per_test,rate_from,rate_to,max_gap"
   for (tests = 2; tests <= 9; tests++) for (rate = 0; rate <= 100; rate++)

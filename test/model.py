@@ -23,17 +23,23 @@ def hundredths(cell):
     return int(whole + places)
 
 
-def check_bounds(sown, sprouted, level, lower, upper):
+def whole_in_hundredths(cell):
+    assert cell == str(int(cell)), cell
+    return 100 * int(cell)
+
+
+def check_bounds(sown, sprouted, level, lower, upper, step):
+    """Checks that the bounds are the exact ones, rounded outward to `step` hundredths."""
     risk = (1 - Fraction(level) / 100) / 2
     as_many, as_few = range(sprouted, sown + 1), range(sprouted + 1)
     if sprouted == 0:
         assert lower == 0
     else:
-        assert chance(sown, as_many, lower) <= risk < chance(sown, as_many, lower + 1)
+        assert chance(sown, as_many, lower) <= risk < chance(sown, as_many, lower + step)
     if sprouted == sown:
         assert upper == 10000
     else:
-        assert chance(sown, as_few, upper) <= risk < chance(sown, as_few, upper - 1)
+        assert chance(sown, as_few, upper) <= risk < chance(sown, as_few, upper - step)
 
 
 def expected_verdict(trays, table):
@@ -111,7 +117,7 @@ def expected_rows(tests, table, between):
     return rows + [expected_result(tests, table, between)]
 
 
-def check_line(line, name, tests, expected, level, has_test_column):
+def check_line(line, name, tests, expected, level, has_test_column, whole):
     numbers, verdict, figures = expected
     cells = line.split()
     if has_test_column:
@@ -119,8 +125,10 @@ def check_line(line, name, tests, expected, level, has_test_column):
     trays = [tray for number in numbers for tray in tests[number]]
     sown, sprouted = pooled(trays)
     assert cells[:4] == [name, str(len(trays)), str(sown), str(sprouted)]
-    assert hundredths(cells[4]) == floor(Fraction(10000 * sprouted, sown) + HALF)
-    check_bounds(sown, sprouted, level, hundredths(cells[5]), hundredths(cells[6]))
+    read, step = (whole_in_hundredths, 100) if whole else (hundredths, 1)
+    rate, lower, upper = map(read, cells[4:7])
+    assert rate == step * floor(Fraction(10000 * sprouted, step * sown) + HALF)
+    check_bounds(sown, sprouted, level, lower, upper, step)
     assert " ".join(cells[9:]) == verdict
     if figures:
         assert [hundredths(cell) for cell in cells[7:9]] == figures
@@ -178,7 +186,7 @@ def write_csv(path, header, rows):
         file.writelines(",".join(str(row[at]) for at in order) + "\n" for row in [names, *rows])
 
 
-def check_run(lots, table, level, between=None):
+def check_run(lots, table, level, between=None, whole=False):
     """Checks all that one run prints and its exit code, and returns each lot's verdict.
 
     Without `between`, the trays file has no test column.
@@ -197,10 +205,13 @@ def check_run(lots, table, level, between=None):
     if between:
         write_csv("between.csv", "tests,seeds_per_test,rate_from,rate_to,max_gap", between)
         command += ["--between", "between.csv"]
+    if whole:
+        command.append("--whole")
     run = subprocess.run(command, capture_output=True, text=True)
     assert run.stderr == "", run
     title, _, _, *lines, _, summary = run.stdout.splitlines()
-    assert title == f"Germination in percent, with exact two-sided {level}% confidence bounds"
+    unit = "whole percents" if whole else "percent"
+    assert title == f"Germination in {unit}, with exact two-sided {level}% confidence bounds"
     expected = [
         (name, row)
         for name in dict.fromkeys(row[0] for row in rows)
@@ -211,7 +222,7 @@ def check_run(lots, table, level, between=None):
     for line, (name, row) in zip(lines, expected):
         try:
             # A lot's last row is its result.
-            verdicts[name] = check_line(line, name, lots[name], row, level, bool(between))
+            verdicts[name] = check_line(line, name, lots[name], row, level, bool(between), whole)
         except AssertionError:
             print(f"at {level}%, the tests {lots[name]} gave: {line}")
             raise
@@ -228,10 +239,12 @@ def check_run(lots, table, level, between=None):
 def check_runs(lots, table, level, between=None):
     verdicts = check_run(lots, table, level, between)
     assert set(verdicts.values()) == {"pass", "RETEST", "NOT"}
+    assert check_run(lots, table, level, between, whole=True) == verdicts
 
     # The lots that passed make a clean run, and one lot of either other kind spoils it.
     passing = {name: lots[name] for name in lots if verdicts[name] == "pass"}
     check_run(passing, table, level, between)
+    check_run(passing, table, level, between, whole=True)
     for kind in ("RETEST", "NOT"):
         spoiler = next(name for name in lots if verdicts[name] == kind)
         check_run({**passing, spoiler: lots[spoiler]}, table, level, between)
