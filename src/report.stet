@@ -182,12 +182,40 @@ fn Report.rows(self, precision: Precision) -> List<List<Text>> {
     is_shown_by(line, result[i + 1], @has_test_column, precision)
   }
 
+  claim every i, line in lines { result[i + 1] == cells(line, @has_test_column, precision) }
+
   var rows: List<List<Text>> = [@headings()]
   for line in @findings.flat_map(finding => finding.test_lines + [finding.result_line]) {
     rows.push(cells(line, @has_test_column, precision))
   }
 
   rows
+}
+
+// Whether two rows have the same cells under every heading but Rate, Lower and Upper.
+spec fn is_same_but_for_percents(a: [Text], b: [Text], has_test_column: Bool) -> Bool {
+  rate = if has_test_column { 5 } else { 4 }
+  a.size == b.size and every at, cell in a { rate <= at < rate + 3 or cell == b[at] }
+}
+
+// Whole percents change no heading, no row's place, and no cell but the rate and its bounds.
+pub proof fn only_percents_differ(report: Report) {
+  spec whole = report.rows(:whole)
+  spec usual = report.rows(:two_decimals)
+  claim whole.size == usual.size and whole[0] == usual[0]
+  claim every i, line in lines_of(report.findings) {
+    is_same_but_for_percents(whole[i + 1], usual[i + 1], report.has_test_column)
+  } by {
+    prove whole[i + 1] == cells(line, report.has_test_column, :whole)
+    prove usual[i + 1] == cells(line, report.has_test_column, :two_decimals)
+    only_percent_cells_differ(line, report.has_test_column)
+  }
+}
+
+proof fn only_percent_cells_differ(line: Line, has_test_column: Bool) {
+  spec whole = cells(line, has_test_column, :whole)
+  spec usual = cells(line, has_test_column, :two_decimals)
+  claim is_same_but_for_percents(whole, usual, has_test_column)
 }
 
 fn Report.summary(self) -> Text {
@@ -210,31 +238,65 @@ fn Report.count(self, standing: Standing) -> Int {
 
 fn cells(line: Line, has_test_column: Bool, precision: Precision) -> List<Text> {
   claim is_shown_by(line, result, has_test_column, precision)
+  claim result
+    == count_cells(line, has_test_column)
+      + percent_cells(line, precision)
+      + remark_cells(line.remark)
 
+  count_cells(line, has_test_column) + percent_cells(line, precision) + remark_cells(line.remark)
+}
+
+// Returns the cells from Lot to Sprouted.
+fn count_cells(line: Line, has_test_column: Bool) -> List<Text> {
   first: List<Text> = if has_test_column { [line.name, test_cell(line)] } else { [line.name] }
-  (rate, lower, upper) = percent_cells(line, precision)
-  comparison = line.remark.comparison()
-  first + [
-    "{line.trays}",
-    "{line.total.sown}",
-    "{line.total.sprouted}",
-    rate,
-    lower,
-    upper,
+  first + ["{line.trays}", "{line.total.sown}", "{line.total.sprouted}"]
+}
+
+// Returns the cells for Gap, Allowed and Verdict.
+fn remark_cells(remark: Remark) -> List<Text> {
+  comparison = remark.comparison()
+  [
     if comparison is some(shown) { shown.gap.text() } else { "-" },
     if comparison is some(shown) { shown.allowed.text() } else { "-" },
-    verdict_cell(line.remark),
+    verdict_cell(remark),
   ]
 }
 
 // Returns the cells for Rate, Lower and Upper. Whole bounds are rounded outward too, since the
 // nearest could claim more than the counts support.
-fn percent_cells(line: Line, precision: Precision) -> (Text, Text, Text) {
+fn percent_cells(line: Line, precision: Precision) -> List<Text> {
+  claim result.size == 3 and shows_percents(line, precision, result[0], result[1], result[2])
+
   Bounds { lower, upper } = line.bounds
   match precision {
-    :two_decimals => (line.total.rate().text(), lower.text(), upper.text())
-    :whole => ("{line.total.whole_rate()}", "{lower.to_int(:floor)}", "{upper.to_int(:ceiling)}")
+    :two_decimals => [line.total.rate().text(), lower.text(), upper.text()]
+    :whole => ["{line.total.whole_rate()}", "{lower.to_int(:floor)}", "{upper.to_int(:ceiling)}"]
   }
+}
+
+// A certificate never rules out a rate that the count allows, and no whole bounds could rule out
+// more.
+pub proof fn whole_bounds_are_exact(line: Line, level: Level) {
+  require line.bounds == bounds.of(line.total, level)
+
+  spec shown = percent_cells(line, :whole)
+  claim parsed_int(shown[1]) is some(lower)
+    and if line.total.sprouted == 0 {
+      lower == 0
+    } else {
+      every rate in 0..=100 {
+        (rate <= lower) == bounds.is_too_low(100 * rate, line.total, level)
+      }
+    }
+
+  claim parsed_int(shown[2]) is some(upper)
+    and if line.total.sprouted == line.total.sown {
+      upper == 100
+    } else {
+      every rate in 0..=100 {
+        (rate >= upper) == bounds.is_too_high(100 * rate, line.total, level)
+      }
+    }
 }
 
 fn test_cell(line: Line) -> Text { line.tests.map(number => "{number}").join("+") }
