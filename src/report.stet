@@ -207,15 +207,7 @@ pub proof fn only_percents_differ(report: Report) {
     is_same_but_for_percents(whole[i + 1], usual[i + 1], report.has_test_column)
   } by {
     prove whole[i + 1] == cells(line, report.has_test_column, :whole)
-    prove usual[i + 1] == cells(line, report.has_test_column, :two_decimals)
-    only_percent_cells_differ(line, report.has_test_column)
   }
-}
-
-proof fn only_percent_cells_differ(line: Line, has_test_column: Bool) {
-  spec whole = cells(line, has_test_column, :whole)
-  spec usual = cells(line, has_test_column, :two_decimals)
-  claim is_same_but_for_percents(whole, usual, has_test_column)
 }
 
 fn Report.summary(self) -> Text {
