@@ -25,6 +25,28 @@ allowance passes. The bounds are Clopper-Pearson bounds on all of a lot's seeds 
 It exits with 0 if every lot passes, 1 if any needs a retest or isn't covered, 2 for a mistake in
 the command or a file (it then prints no report), and 3 if the report couldn't be written.
 
+## Whole percents for the certificate
+
+`--whole` prints Rate, Lower and Upper as whole numbers, in every row:
+
+    $ out/germcheck samples/trays.csv --table samples/table.csv --whole
+    Germination in whole percents, with exact two-sided 95% confidence bounds
+
+    Lot       Trays  Sown  Sprouted  Rate  Lower  Upper    Gap  Allowed  Verdict
+    Wheat-12      4   400       360    90     86     93   4.00    11.00  pass
+    Oats-7        4   400       351    88     84     91  17.00    14.00  RETEST
+    Rye-3         4   400       400   100     99    100   0.00     5.00  pass
+    Flax-9        4   400         0     0      0      1   0.00     5.00  pass
+    Pea-4         2   100        89    89     81     95      -        -  NOT COVERED: no row for 2 x 50 seeds at 89%
+
+    5 lots: 3 within tolerance, 1 to retest, 1 not covered by the table
+
+The rate goes to the nearest whole percent, halves up. It's rounded from the counts, so 213 of 238
+seeds is 89, though it shows as 89.50 without the option. The bounds are rounded outward, as always,
+and not to the nearest: Wheat-12's lower bound of 86.63 is 86, and Pea-4's upper bound of 94.38 is
+95. Gap and Allowed keep their two decimals, and the verdicts, the summary and the exit code are the
+same.
+
 ## The files
 
 All are UTF-8 CSV with a header. The columns may be in any order, and others are ignored.
@@ -119,6 +141,10 @@ Proved, for any files and any level:
   "RETEST" just for a retest, and otherwise starts with "NOT COVERED". Its other rows say only
   whether that test's trays agree, disagree or aren't covered, and never "pass". The summary counts
   each lot once, and just the passes as within tolerance.
+- **Whole percents.** With `--whole`, a row's rate is the nearest whole percent to its counts,
+  halves up, and its bounds are the exact ones rounded down and up to whole percents. The headings,
+  the rows and every other cell are the same as without it, and the summary and the exit code
+  follow the same rules.
 - **The command.** Once the command line is accepted, it exits with 0 or 1 only after printing the
   whole report on the files that were named, and with 0 just when every lot passes. It exits with 2
   just when a file is unreadable or refused, or a retested lot has no `--between`, and then prints
@@ -136,10 +162,13 @@ Only tested:
 - The order of the lots, the title with its level, the summary's other counts, how the Test cell
   lists its tests, the words after "RETEST" or "NOT COVERED", and that the page has nothing else on
   it.
+- That without `--whole` the rate and its bounds are written with two decimals, as the gap and the
+  allowance always are.
 - That a mistake in the command line exits with 2.
 
 test/model.py checks the built program's figures, verdicts, title, summary and exit code against a
-separate, slow calculation, for 900 random lots of one test and 900 of up to nine.
+separate, slow calculation, for 900 random lots of one test and 900 of up to nine, with and
+without `--whole`.
 
 A lot of 400 seeds takes well under a millisecond, and one of a million under a second. The
 arithmetic is exact, so counts far beyond any real test are slow: a billion seeds can take half a

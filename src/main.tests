@@ -523,6 +523,27 @@ test "every row of a retested lot has whole percents" with scenarios {
   })
 }
 
+test "the samples give the whole percents that the README shows" with scenarios {
+  stdout = """
+    Germination in whole percents, with exact two-sided 95% confidence bounds
+
+    Lot       Trays  Sown  Sprouted  Rate  Lower  Upper    Gap  Allowed  Verdict
+    Wheat-12      4   400       360    90     86     93   4.00    11.00  pass
+    Oats-7        4   400       351    88     84     91  17.00    14.00  RETEST
+    Rye-3         4   400       400   100     99    100   0.00     5.00  pass
+    Flax-9        4   400         0     0      0      1   0.00     5.00  pass
+    Pea-4         2   100        89    89     81     95      -        -  NOT COVERED: no row for 2 x 50 seeds at 89%
+
+    5 lots: 3 within tolerance, 1 to retest, 1 not covered by the table
+
+    """
+  with_tool(() => {
+    write_file("table", sample_table)
+    write_file("trays", sample_trays)
+    expect run_command("trays -t table --whole") == CommandResult { exit_code: 1, stdout }
+  })
+}
+
 test "--whole takes no value" with scenarios {
   with_tool(() => {
     run = run_command("trays -t table --whole={each("yes", "1", "false")}")
