@@ -115,32 +115,36 @@ count each lot once, by its result.
 
 ## How far to trust it
 
-Proved, for any files and any level:
+Proved, for any files and any confidence level ("just when" means "if, and only if"):
 
 - **Reading.** Unless the run is refused, each row that isn't blank becomes one tray or one row of
   its table, with the names and numbers that stand under its headings. No lot or tray has a blank
   name.
 - **Gathering.** Every tray counts once, toward the lot and test that it names, and each lot appears
-  once. Trays that were read are refused just when there are none, one is listed twice in a test, a
-  lot is spelled two ways, a lot has a test missing, or a lot has more than 10^14 seeds.
-- **Verdicts.** A test's trays disagree just when a row covers it and two of them differ by more
-  than that row allows. They agree just when a row covers it and no two do. A lot of one test passes
-  just when they agree and gets a retest just when they disagree, so with no row it never passes.
-- **Results.** A retested lot's result, and the tests that it's about, follow the five steps above.
-  It passes only if every test is covered, the latest test's trays agree, and the reported set
-  includes the latest test and agrees by the `--between` table.
-- **Gaps.** The gap beside a verdict is that row's own, between its trays or between its tests,
-  rounded up to 0.01. The allowance is the covering row's, and the two never contradict the verdict.
+  once. Noticing that the file has a `test` column is only tested. Once its rows are read, a trays
+  file is refused just when it has no trays, a tray is listed twice in a test, or a lot is spelled
+  two ways, has a test missing or has more than 10^14 seeds.
+- **Verdicts.** If a row of the table covers a test, its trays disagree just when two of them differ
+  by more than that row allows. A lot of one test gets a retest if they disagree, and passes if they
+  agree. If no row covers the test, the lot is NOT COVERED, and never passes.
+- **Results.** A retested lot's result, and the tests that it's about, follow the five steps above,
+  though it's only tested that step 4 tries every smaller set. The lot passes only if every test is
+  covered, the latest test's trays agree, and the reported set includes the latest test and agrees
+  by the `--between` table.
+- **Gaps.** Gap is the difference between the best and worst of the trays or tests that were
+  compared, rounded up to 0.01. Allowed comes from the table's row that covers them. The two never
+  contradict the verdict.
 - **Bounds.** The lower bound is the exact binomial bound rounded down to 0.01%, and the upper one
   is the exact bound rounded up. When no seeds sprout the lower is 0, when all do the upper is 100,
   and the other is still exact. The search for them always ends.
 - **The report.** It has one row for a lot of one test. A lot of several has one for each test,
   even if the result leaves it out, and then one for the result. The cells hold the lot's name, that
   row's own counts, rate, gap and allowance, and the bounds for those counts at the chosen level,
-  each under the right heading. A lot's last verdict reads "pass" just for a pass, starts with
-  "RETEST" just for a retest, and otherwise starts with "NOT COVERED". Its other rows say only
-  whether that test's trays agree, disagree or aren't covered, and never "pass". The summary counts
-  each lot once, and just the passes as within tolerance.
+  each under the right heading.
+- **The verdict's words.** A lot's last row reads "pass" if the lot passes, starts with "RETEST" if
+  it needs one, and otherwise starts with "NOT COVERED". Its other rows say only whether that test's
+  trays agree, disagree or aren't covered, and never "pass". The summary counts each lot once, and
+  counts only the passes as within tolerance.
 - **Whole percents.** With `--whole`, a row's rate is the nearest whole percent to its counts,
   halves up, and its bounds are the exact ones rounded down and up to whole percents. The headings,
   the rows and every other cell are the same as without it, and the summary and the exit code
@@ -154,14 +158,14 @@ Those proofs are about runs that end. They don't rule out a crash, which is left
 checks on indexes and arithmetic that are made at run time. They take Stet's libraries as given:
 what counts as a CSV row, how the command line is read, and how cells are lined up on the page.
 
-Only tested:
+Also only tested:
 
 - That a well-formed file is accepted, and the wording and line number of each mistake.
 - Which names of lots, trays or columns count as two spellings of one, and which count as blank.
 - The check for rows hidden by stray quotes.
-- The order of the lots, the title with its level, the summary's other counts, how the Test cell
-  lists its tests, the words after "RETEST" or "NOT COVERED", and that the page has nothing else on
-  it.
+- The order of the lots, the title with its level, the summary's other counts, that the Test cell
+  names the right tests, the words after "RETEST" or "NOT COVERED", and that the page has nothing
+  else on it.
 - That without `--whole` the rate and its bounds are written with two decimals, as the gap and the
   allowance always are.
 - That a mistake in the command line exits with 2.
