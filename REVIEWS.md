@@ -73,3 +73,62 @@ Two sentences said more than their claims. Each slip below was made in a scratch
   toward test 1.
 - With `comparing.is_in` as `(set >> (number - 1)) >= 1`, only the set of all a lot's tests is
   compared, and never a smaller one.
+
+## 2027-01-06, second review, of 84ce060
+
+No new bug was found. The code hasn't changed since the review above, so its Turkish i bug is still
+there, and its five gaps are still open. This review looked where that one didn't, and didn't check
+README.md's list of what's proved again.
+
+### What was tried
+
+- Bounds at real sizes, against a separate sum in 80 digits: every count out of 400, and random lots
+  of up to 100,000 seeds, at six levels. All 3,606 rows matched. So did eight cases in which a tail
+  equals its limit exactly.
+- The line numbers of mistakes, in 1,500 random files with blank rows, notes of several lines,
+  shuffled columns and both line endings. All were right.
+- Stray quotes in random cells of 6,000 files. None of the 297 that were accepted lost a tray.
+- What spreadsheets, R and pandas export: semicolons, `sep=`, index and empty columns, `90.0`, a row
+  of means, extra columns, and padding at the end.
+- How names are printed: wide letters, emoji, escape codes, line breaks and right-to-left scripts.
+- File names with a dash first, spaces or bytes that aren't UTF-8, a folder, and `-`.
+- The retest ticket's steps, read against the code, and the owner's 22 cases, which all match.
+- A million trays (1 s, 540 MB), 1,000 lots of nine tests against a `--between` table of 12,928 rows
+  (5 s), and lots of a million seeds at 99.999999% (0.2 s each).
+
+### For the owner to decide
+
+None of these is counted as a bug, but each was seen and could hurt a user. The numbers go on from
+the list above.
+
+6. **A Hebrew or Arabic lot name can show its row's figures in reverse order.** The text that's
+   printed is right, but a viewer that handles right-to-left text takes the numbers after the name
+   as part of it. This is `--whole` on two lots with the same counts, as the FriBidi library lays it
+   out, with `#` for each letter of `חיטה`. No real terminal or word processor was tried.
+
+       Lot     Trays  Sown  Sprouted  Rate  Lower  Upper   Gap  Allowed  Verdict
+       11.00    4.00  93     86     90    360       400   4      7-####  pass
+       Wheat       4   400       360    90     86     93  4.00    11.00  pass
+
+   Upper comes before Lower, and no figure is under its heading, so it could be copied wrongly to a
+   certificate. Does the lab have such names?
+7. **A lot's row of means counts as a tray.** Trays of 90, 80 and 91 out of 100 are NOT COVERED by
+   samples/table.csv. With the row `A,mean,100,87` below them, they pass as 4 trays and 400 seeds,
+   with narrower bounds and exit code 0. Should a tray named `mean`, `average` or `total` be refused?
+8. **A column that's ignored can be the one that matters.** With a `species` column, Oats lot 7
+   (trays A and B, 90 and 79) and Rye lot 7 (trays C and D, 85 and 86) become one lot. It passes if 4
+   trays may differ by 11 and 2 by 10, though Oats alone is a RETEST. With a first count under
+   `sprouted` (40 and 41) and the final one under `sprouted.1` (99 and 70), as pandas renames a
+   repeated heading, the lot passes on the first count. Should the program name the columns that it
+   ignores? That would also catch gap 1.
+9. **More spellings split a lot, as in gap 3, and both halves can pass.** Some come from a change of
+   keyboard, with no slip of the hand: full-width `Ｂ－７` and `B-7`, the Persian and Arabic forms of
+   yeh or of a digit, and Romanian `ș` and `ş`. Others are close to what NOTES.md says is one name.
+   The Japanese `ー` (U+30FC), the hyphen bullet (U+2043) and the small minus U+02D7 don't count as
+   dashes. A tab or a line break counts as a space, and not as an invisible control character, so
+   `Oats-7` with a line break after its dash is a second lot.
+10. **Two ditto marks can still hide a tray, if the line between them ends in a lone CR.** Take a
+    note column, trays of 90, 91, 60 and 92, and `"` as the note of the second and third. With a CR
+    alone after the second row, the 60 is lost, and the lot passes if the table covers 3 trays. With
+    an LF there, the file is refused. So is a file with a lone CR outside quotes, which makes this
+    unlikely to happen by accident.
