@@ -550,3 +550,46 @@ test "--whole takes no value" with scenarios {
     expect run.exit_code == 2 and run.stdout == "" and run.stderr.contains("--whole")
   })
 }
+
+const gaps_text = """
+  trays,seeds_per_tray,rate_from,rate_to,max_gap
+  2,100,0,100,10
+  4,100,0,100,11
+  8,100,0,100,20
+
+  """
+
+// Runs the tool on these trays, with tables that allow one gap at every rate.
+fn run_on(trays: Str, options: Str = "", table_rows: Str = gaps_text) -> CommandResult {
+  write_file("trays", trays)
+  write_file("table", table_rows)
+  write_file("between", "tests,seeds_per_test,rate_from,rate_to,max_gap\n2,400,0,100,5\n")
+  run_command("trays --table table {options}")
+}
+
+// The second test's trays disagree, though all eight together would agree.
+const retested_rows = """
+  A,1,1,100,90
+  A,1,2,100,91
+  A,1,3,100,90
+  A,1,4,100,91
+  A,2,5,100,80
+  A,2,6,100,95
+  A,2,7,100,90
+  A,2,8,100,91
+
+  """
+
+fn no_test_column() -> CommandResult {
+  advice = "add that column or leave out --between"
+  refusal("trays: line 1: the header has no column named test, so {advice}")
+}
+
+test "a retest under another heading isn't merged into the first test" with scenarios {
+  with_tool(() => {
+    expect run_on("lot,Test No,tray,sown,sprouted\n{retested_rows}", "--between between")
+      == no_test_column()
+    run = run_on("lot,test,tray,sown,sprouted\n{retested_rows}", "--between between")
+    expect run.exit_code == 1 and run.stdout.contains("RETEST: the trays of test 2 disagree")
+  })
+}
