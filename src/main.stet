@@ -70,6 +70,12 @@ spec fn is_report_for(findings: Report, options: Options) -> Bool {
 
 fn assess(options: Options) -> Report {
   claim if succeeds { is_report_for(result, options) }
+
+  // Whoever asks for tests to be compared never gets a report on trays that have no test numbers.
+  claim if succeeds and options.between is not none {
+    any inputs.parse_lots returned parsed { parsed.has_test_column }
+  }
+
   claim if fails {
     io.read_text failed
       or inputs.parse_table failed
