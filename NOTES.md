@@ -44,6 +44,8 @@ None.
   unless that leaves either lot with a test missing.
 - A column headed `test` always holds test numbers, and a file with two is refused. A lot with a
   test missing is refused at the line of its first tray from a later test.
+- `--between` with no `test` column is refused at the trays file's header, before any mistake in its
+  rows. With that column and no retested lot, the option changes nothing in the report.
 - A RETEST on test 9 stands, and there's no tenth test.
 - A quoted cell that runs over several lines is refused if it has enough commas for a row: 3 in the
   trays file, with or without a `test` column, and 4 in either table. Two ditto marks (") would

@@ -56,6 +56,9 @@ The trays file has a row for each tray:
     lot,tray,sown,sprouted
     Wheat-12,1,100,88
 
+Only `lot` tells lots apart. A species column doesn't, so oats and rye that are both lot 7 are
+counted as one lot. Name them `Oats-7` and `Rye-7`.
+
 The table has a row for each number of trays, tray size and range of average rates:
 
     trays,seeds_per_tray,rate_from,rate_to,max_gap
@@ -88,8 +91,11 @@ table for comparing them:
 
     3 lots: 3 within tolerance, 0 to retest, 0 not covered by the table
 
-That table is read and checked like the other one, whenever it's given. **The numbers in
-samples/between.csv are made up too.**
+`--between` is refused if the trays file has no column named `test`. A heading such as `Test No` is
+ignored like any other, so without `--between` all of a lot's trays would count as one test.
+
+The table for comparing tests is read and checked like the other one, whenever it's given. **The
+numbers in samples/between.csv are made up too.**
 
     tests,seeds_per_test,rate_from,rate_to,max_gap
     2,400,90,100,4
@@ -152,7 +158,7 @@ Proved, for any files and any confidence level ("just when" means "if, and only 
 - **The command.** Once the command line is accepted, it exits with 0 or 1 only after printing the
   whole report on the files that were named, and with 0 just when every lot passes. It exits with 2
   just when a file is unreadable or refused, or a retested lot has no `--between`, and then prints
-  no report.
+  no report. With `--between`, it prints a report only if every tray has a test number.
 
 Those proofs are about runs that end. They don't rule out a crash, which is left to tests and to the
 checks on indexes and arithmetic that are made at run time. They take Stet's libraries as given:

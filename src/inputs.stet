@@ -49,32 +49,45 @@ spec fn is_row_in(row: Row, record: Record, compared: Compared) -> Bool {
     and record.has_percent("max_gap", row.max_gap)
 }
 
-pub fn parse_lots(text: Str) -> TraysFile {
+// The test column may be left out, unless the lots' tests are to be compared.
+pub fn parse_lots(text: Str, compares_tests: Bool = false) -> TraysFile {
+  claim if succeeds and compares_tests { result.has_test_column }
   claim if succeeds {
-    parse_trays(text) returns trays
+    parse_trays(text, compares_tests) returns trays
       and gathering.are_usable(trays)
       and gathering.are_lots_of(result.lots, trays)
       and result.has_test_column == trays.any(tray => tray.test is not none)
   }
 
-  claim if parse_trays(text) returns trays { succeeds == gathering.are_usable(trays) }
+  claim if parse_trays(text, compares_tests) returns trays {
+    succeeds == gathering.are_usable(trays)
+  }
 
-  listed = parse_trays(text)
+  listed = parse_trays(text, compares_tests)
   TraysFile {
     lots: gathering.gather(listed),
     has_test_column: listed.any(tray => tray.test is not none),
   }
 }
 
-fn parse_trays(text: Str) -> List<Tray> {
+// Returns what to do about a missing test column, or none if that's no mistake.
+fn test_advice(compares_tests: Bool) -> Text? {
+  if compares_tests { "add that column or leave out --between" } else { none }
+}
+
+fn parse_trays(text: Str, compares_tests: Bool) -> List<Tray> {
+  claim if succeeds and compares_tests { result.all(tray => tray.test is not none) }
+
   // Each record becomes one tray, so one that can't be read is never passed over.
+  spec advice = test_advice(compares_tests)
   claim if succeeds {
-    sheet.records(text, tray_columns, optional_tray_columns) returns records
+    sheet.records(text, tray_columns, optional_tray_columns, advice) returns records
       and result.size == records.size
       and every i, tray in result { is_tray_in(tray, records[i]) }
   }
 
-  sheet.records(text, tray_columns, optional_tray_columns).map(parse_tray)
+  sheet.records(text, tray_columns, optional_tray_columns, test_advice(compares_tests))
+    .map(parse_tray)
 }
 
 fn parse_tray(record: Record) -> Tray {

@@ -236,7 +236,7 @@ test "a lot has one spelling, and one limit on its seeds, over all its tests" {
 
 test "a test column doesn't let a note of several lines have more commas" {
   text = "lot,test,tray,sown,sprouted,note\nA,1,1,9,9,\"dry, cold,\ndark, old\""
-  expect parse_lots(text) fails Mistake { line: 2, .. }
+  expect parse_lots(text, compares_tests: each(false, true)) fails Mistake { line: 2, .. }
 }
 
 test "a table's rows are read" {

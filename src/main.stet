@@ -14,7 +14,8 @@ import ./tolerance { Table }
 
 // Reports each seed lot's germination rate with exact confidence bounds, and marks the lots whose
 // trays disagree by more than the lab's table allows. For a lot that was retested, it compares the
-// tests and gives the result to report. Exits with 0 only if every lot passes.
+// tests and gives the result to report, which needs --between and a column named test. Exits with 0
+// only if every lot passes.
 data Options {
   trays: cli.File,  // CSV with the columns lot, tray, sown, sprouted, and perhaps test
   tolerances: cli.File,  // CSV with the columns trays, seeds_per_tray, rate_from, rate_to, max_gap
@@ -57,7 +58,7 @@ spec fn is_report_for(findings: Report, options: Options) -> Bool {
     any io.read_text(table_path, _) returned table_text {
       trays_path == options.trays.path()
         and table_path == options.tolerances.path()
-        and inputs.parse_lots(trays_text) returns tested
+        and inputs.parse_lots(trays_text, options.between is not none) returns tested
         and inputs.parse_table(table_text, :trays) returns tolerances
         and any tables: Tables {
           tables.trays == tolerances
@@ -91,7 +92,7 @@ fn assess(options: Options) -> Report {
     Table()
   }
 
-  tested = load(options.trays, inputs.parse_lots)
+  tested = load(options.trays, text => inputs.parse_lots(text, options.between is not none))
   if options.between is none and tested.lots.first_where(lot => lot.tests.size > 1) is some(lot) {
     fail BadInput { message: "--between is needed, to compare the tests of lot \"{lot.name}\"" }
   }

@@ -122,6 +122,7 @@ test "a mistake in either file is named, and no lot gets a verdict" with scenari
 
 test "the table for comparing tests is checked even if no lot needs it" with scenarios {
   with_tool(() => {
+    write_file("trays", "lot,test,tray,sown,sprouted\nA,1,1,5,2\nA,1,2,5,3\n")
     expect run_command("trays -t table --between between") == run_command("trays -t table")
     write_file("bad", between_text + "2,10,90,100,5")
     expect run_command("trays -t table --between bad")
@@ -591,5 +592,24 @@ test "a retest under another heading isn't merged into the first test" with scen
       == no_test_column()
     run = run_on("lot,test,tray,sown,sprouted\n{retested_rows}", "--between between")
     expect run.exit_code == 1 and run.stdout.contains("RETEST: the trays of test 2 disagree")
+  })
+}
+
+// A retest often uses its trays' names again, and "already on line 2" would hide the real mistake.
+test "--between without a test column is refused at the header, whatever the rows are"
+    with scenarios {
+  heading = each("Test No", "tests", "test_number", "species")
+  rows = each("A,1,1,100,90\nA,1,2,100,91\n", "A,1,1,100,90\nA,2,1,100,91\n", "")
+  with_tool(() => {
+    expect run_on("lot,{heading},tray,sown,sprouted\n{rows}", "--between between")
+      == no_test_column()
+  })
+}
+
+test "other columns are ignored, so they tell neither lots nor tests apart" with scenarios {
+  with_tool(() => {
+    run = run_on("lot,species,Test No,tray,sown,sprouted\n7,oats,1,A,100,90\n7,rye,2,B,100,85\n")
+    expect run.exit_code == 0
+    expect run == run_on("lot,tray,sown,sprouted\n7,A,100,90\n7,B,100,85\n")
   })
 }

@@ -63,14 +63,24 @@ spec fn is_plain(reader: csv.Reader) -> Bool {
 }
 
 // Returns the rows under the header, apart from blank ones. The header may have the `columns` in
-// any order and any case, and others beside them. Those in `optional` are read if it has them.
-pub fn records(text: Str, columns: [Text], optional: [Text] = []) -> List<Record> {
+// any order and any case, and others beside them. Those in `optional` are read if it has them. If
+// `advice` is given, this file needs those too, and it's what to do about one that's missing.
+pub fn records(
+  text: Str,
+  columns: [Text],
+  optional: [Text] = [],
+  advice: Str? = none,
+) -> List<Record> {
   // No row is lost or repeated, and no cell is taken from another row or column.
   spec rows = filled_rows(csv.without_bom(text, true))
   claim if succeeds {
     rows.size == result.size + 1
       and every i, record in result { record.is_from(rows[i + 1], rows[0], columns) }
       and every i, record in result { record.has_optional(rows[i + 1], rows[0], optional) }
+  }
+
+  claim if succeeds and advice is not none {
+    every column in optional { rows[0].any(cell => is_heading(cell, column)) }
   }
 
   var reader = csv.reader(text, ',')
@@ -81,6 +91,13 @@ pub fn records(text: Str, columns: [Text], optional: [Text] = []) -> List<Record
   header = reader.row.map(name => key_of(name))
   present = columns + optional.filter(column => header.has(column))
   positions = present.map(column => position_of(column, header, reader.line))
+  if advice is some(remedy) and optional.first_where(name => not header.has(name)) is some(column) {
+    fail Mistake {
+      line: reader.line,
+      message: "the header has no column named {column}, so {remedy}",
+    }
+  }
+
   prove header.size == rows[0].size
   prove every i, column in present {
     positions[i] < header.size and is_heading(rows[0][positions[i]], column)
