@@ -613,3 +613,12 @@ test "other columns are ignored, so they tell neither lots nor tests apart" with
     expect run == run_on("lot,tray,sown,sprouted\n7,A,100,90\n7,B,100,85\n")
   })
 }
+
+test "a row of means doesn't count as a fourth tray" with scenarios {
+  trays = "lot,tray,sown,sprouted\nA,1,100,90\nA,2,100,80\nA,3,100,91\n"
+  with_tool(() => {
+    expect run_on(trays).stdout.contains("NOT COVERED: no row for 3 x 100 seeds")
+    expect run_on(trays + "A,Mean,100,87\n")
+      == refusal(`trays: line 5: "Mean" names a summary and not a tray, so remove this row`)
+  })
+}
