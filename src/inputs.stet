@@ -31,6 +31,7 @@ spec fn is_tray_in(tray: Tray, record: Record) -> Bool {
     and record.has_text("tray", tray.label)
     and names.can_be_seen(tray.lot)
     and names.can_be_seen(tray.label)
+    and names.key_of(tray.label) is not "mean" | "average" | "avg" | "total" | "sum"
     and record.has_number("sown", tray.count.sown)
     and record.has_number("sprouted", tray.count.sprouted)
 }
