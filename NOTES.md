@@ -34,6 +34,8 @@ None.
 - A lot that needs a retest, or isn't covered, still gets its rate and bounds.
 - Spaces around a cell, blank rows and the case of column names are ignored.
 - A lot or a tray whose name has nothing visible in it is refused as blank.
+- A row whose tray is named as a summary gets that reason, even if its other cells are blank or
+  wrong. A lot may have such a name.
 - A tray that's listed twice in a test is refused, and so is a lot whose name is spelled two ways,
   even in different tests. Names that differ only in case, in the kind or number of spaces between
   words, in the kind of a dash, or in invisible characters, control characters included, are taken

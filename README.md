@@ -59,6 +59,9 @@ The trays file has a row for each tray:
 Only `lot` tells lots apart. A species column doesn't, so oats and rye that are both lot 7 are
 counted as one lot. Name them `Oats-7` and `Rye-7`.
 
+Leave out rows of means or totals. A tray whose whole name is `mean`, `average`, `avg`, `total` or
+`sum` is refused. Any other name, such as `Mean 1` or `Subtotal`, counts as a tray.
+
 The table has a row for each number of trays, tray size and range of average rates:
 
     trays,seeds_per_tray,rate_from,rate_to,max_gap
@@ -125,7 +128,7 @@ Proved, for any files and any confidence level ("just when" means "if, and only 
 
 - **Reading.** Unless the run is refused, each row that isn't blank becomes one tray or one row of
   its table, with the names and numbers that stand under its headings. No lot or tray has a blank
-  name.
+  name, and no tray is named `mean`, `average`, `avg`, `total` or `sum`.
 - **Gathering.** Every tray counts once, toward the lot and test that it names, and each lot appears
   once. Noticing that the file has a `test` column is only tested. Once its rows are read, a trays
   file is refused just when it has no trays, a tray is listed twice in a test, or a lot is spelled

@@ -9,6 +9,9 @@ import ./tolerance { Row, Table }
 const tray_columns: List<Text> = ["lot", "tray", "sown", "sprouted"]
 const optional_tray_columns: List<Text> = ["test"]
 
+// What a spreadsheet calls the row that sums up the trays above it.
+const summary_names: List<Text> = ["mean", "average", "avg", "total", "sum"]
+
 pub data TraysFile { lots: List<Lot>, has_test_column: Bool }
 
 // What a table compares, which decides the names of its first two columns.
@@ -93,6 +96,13 @@ fn parse_trays(text: Str, compares_tests: Bool) -> List<Tray> {
 
 fn parse_tray(record: Record) -> Tray {
   claim if succeeds { is_tray_in(result, record) }
+
+  // This comes first, since a summary's other cells are often blank or not whole, and mending them
+  // wouldn't help.
+  name = record.cell("tray")
+  if summary_names.has(names.key_of(name)) {
+    fail record.mistake("\"{name}\" names a summary and not a tray, so remove this row")
+  }
 
   lot = record.text("lot")
   test: TestNumber? = if record.has("test") {

@@ -125,6 +125,23 @@ test "names that a reader can tell apart are different lots" {
   expect parse_lots(text).lots.map(lot => lot.name) == names
 }
 
+fn summary_mistake(line: Int, name: Str) -> Text {
+  "{line}: \"{name}\" names a summary and not a tray, so remove this row"
+}
+
+test "a summary row is refused in any spelling, whatever its other cells hold" {
+  word = each("mean", "average", "avg", "total", "sum")
+  name = each("{word}", unicode.upper(word), "\u{200b}{word} \u{ad}")
+  (lot_and_test, counts) = each(("A,1", "100,87"), ("A,1", "100,87.25"), (",", ","))
+  expect mistake_in_tests("A,1,1,100,90\n{lot_and_test}, {name} ,{counts}")
+    == summary_mistake(3, name)
+}
+
+test "any other name is a tray's, and a lot may have a summary's name" {
+  name = each("Mean 1", "means", "subtotal", "avg.", "median", "to tal")
+  expect mistake_in_trays("Total,{name},100,90") == "none"
+}
+
 test "lots share neither their trays' labels nor their limit on seeds" {
   expect mistake_in_trays("A,1,{max_seeds - 1},0\nB,1,{max_seeds},0\nA,2,1,0") == "none"
 }

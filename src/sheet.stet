@@ -212,11 +212,18 @@ pub spec fn Record.has_percent(self, column: Str, value: Percent) -> Bool {
   @cells.get(column) is some(cell) and Hundredths.read(cell) is some(exact) and exact == value
 }
 
+// Returns the cell, even if it's blank.
+pub fn Record.cell(self, column: Str) -> Str {
+  claim @has_text(column, result)
+
+  @cells.get(column) else panic("only columns that were asked for are read")
+}
+
 // Returns the cell, which can't be blank.
 pub fn Record.text(self, column: Str) -> Str {
   claim if succeeds { @has_text(column, result) and can_be_seen(result) }
 
-  cell = @cells.get(column) else panic("only columns that were asked for are read")
+  cell = @cell(column)
   if not can_be_seen(cell) { fail @mistake("{column} is blank") }
   cell
 }
