@@ -622,3 +622,24 @@ test "a row of means doesn't count as a fourth tray" with scenarios {
       == refusal(`trays: line 5: "Mean" names a summary and not a tray, so remove this row`)
   })
 }
+
+// Under one name, these four trays would need a retest. Each pair alone would pass.
+fn expect_no_second_lot(first: Str, second: Str) {
+  rows = "{first},1,100,99\n{first},2,100,98\n{second},3,100,80\n{second},4,100,81\n"
+  hint = "case, spaces, dashes and hidden characters count"
+  expect run_on("lot,tray,sown,sprouted\n{rows}")
+    == refusal("trays: line 4: lot \"{second}\" is written \"{first}\" above ({hint})")
+}
+
+test "Turkish capitals don't split a lot" with scenarios {
+  (first, second) = each(("Mısır-1", "MISIR-1"), ("Fiğ-1", "FİĞ-1"), ("Kır", "Kir"))
+  with_tool(() => expect_no_second_lot(first, second))
+}
+
+test "Turkish capitals don't make a tray count twice" with scenarios {
+  (first, second) = each(("Sıra 1", "SIRA 1"), ("Fiğ 1", "FİĞ 1"))
+  with_tool(() => {
+    expect run_on("lot,tray,sown,sprouted\nA,{first},100,90\nA,{second},100,90\n")
+      == refusal("trays: line 3: tray \"{second}\" of lot \"A\" is already on line 2")
+  })
+}
