@@ -40,6 +40,8 @@ None.
   even in different tests. Names that differ only in case, in the kind or number of spaces between
   words, in the kind of a dash, or in invisible characters, control characters included, are taken
   for one name. So are columns' names.
+- The letters i, I, ı and İ are one, so "Kır" and "Kir" are one name. A dot above that's typed as a
+  character of its own is ignored on them, whatever other accents they have.
 - Names that a reader can tell apart, such as "01" and "1" or "A-1" and "A1", are different. So are
   those with a look-alike letter from another alphabet, or a curly apostrophe for a straight one. A
   mistyped lot name, or a ditto mark saved as one, makes a second lot with a verdict of its own,

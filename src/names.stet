@@ -1,8 +1,10 @@
 // Compares the names in a file by how they look to the person who reads it.
 import unicode
 
+const dot_above: Char = '\u{307}'
+
 // Names have the same key if they differ only in case, in the kind or number of spaces between
-// their words, in the kind of a dash, or in characters that can't be seen.
+// their words, in the kind of a dash, in the dot of an i, or in characters that can't be seen.
 pub fn key_of(name: Str) -> Text {
   var seen = ""
   for char in name.chars {
@@ -15,11 +17,31 @@ pub fn key_of(name: Str) -> Text {
     }
   }
 
-  unicode.name_key(unicode.words(seen).join(" "))
+  with_plain_i(unicode.name_key(unicode.words(seen).join(" ")))
+}
+
+// Turkish pairs i with İ and ı with I, where other languages pair i with I. A key is in lower case,
+// so it has an İ as an i and a dot above, and other accents may stand between the two.
+fn with_plain_i(key: Str) -> Text {
+  var plain = "", is_on_i = false
+  for char in unicode.nfd(key).chars {
+    if not is_mark(char) { is_on_i = char is 'i' | 'ı' }
+    if char == 'ı' {
+      plain.push('i')
+    } else if not (is_on_i and char == dot_above) {
+      plain.push_char(char)
+    }
+  }
+
+  plain
 }
 
 pub fn can_be_seen(name: Str) -> Bool {
   name.chars.any(char => not is_space(char) and not is_hidden(char))
+}
+
+fn is_mark(char: Char) -> Bool {
+  unicode.category(char) is :nonspacing_mark | :spacing_mark | :enclosing_mark
 }
 
 // U+2800 is the braille cell with no dots.
