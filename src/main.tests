@@ -643,3 +643,11 @@ test "Turkish capitals don't make a tray count twice" with scenarios {
       == refusal("trays: line 3: tray \"{second}\" of lot \"A\" is already on line 2")
   })
 }
+
+test "a change of keyboard doesn't split a lot" with scenarios {
+  other = each("Ｂ－７", "B\u{30fc}7", "B\u{2043}7", "B\u{2d7}7")
+  with_tool(() => {
+    expect_no_second_lot(other, "B-7")
+    expect_no_second_lot("B-7", other)
+  })
+}
