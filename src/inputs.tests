@@ -111,7 +111,22 @@ test "no character that can't be seen will do for a name" {
 }
 
 test "no kind of dash makes a second lot or tray" {
-  for dash in chars_with(["Dash"]) { expect_one_name("A-1", "A{dash}1") }
+  for dash in chars_with(["Dash"]) + "\u{30fc}\u{2043}\u{2d7}".char_list() {
+    expect_one_name("A-1", "A{dash}1")
+  }
+}
+
+test "full-width letters count as ordinary ones wherever names are compared" {
+  expect_one_name("Sıra-1", "ＳＩＲＡ－１")
+  expect mistake_in_trays("A,Ｍｅａｎ,100,87") == summary_mistake(2, "Ｍｅａｎ")
+  expect parse_lots("ｌｏｔ,ＴＲＡＹ,sown,sprouted\nA,1,9,9")
+    == parse_lots(trays_header + "A,1,9,9")
+  expect parse_lots("lot,tray,sown,sprouted,ｓｏｗｎ\nA,1,9,9,8") fails Mistake { line: 1, .. }
+  expect parse_table(table_header.replace("_", "＿") + "4,100,91,92,11", :trays).rows.size == 1
+
+  // Ignoring this column would merge the two tests.
+  retested = parse_lots("lot,ｔｅｓｔ,tray,sown,sprouted\nA,1,1,9,9\nA,2,2,9,0")
+  expect retested.lots.map(lot => lot.tests.size) == [2]
 }
 
 test "a name that only has hidden characters is blank" {

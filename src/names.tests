@@ -42,3 +42,24 @@ test "other accents count, and so does a dot on another letter" {
   (a, b) = each(("ï", "i"), ("î", "İ"), ("ị", "ı"), ("iż", "iz"), ("ș", "ş"), ("Σιτάρι", "ΣΙΤΑΡΙ"))
   expect key_of(a) != key_of(b)
 }
+
+// Unicode's own table says which ordinary character each full-width one stands for.
+test "a full-width character is its ordinary form, whatever is around it" (
+  before: Text,
+  after: Text,
+) {
+  for code in 0xff01..=0xff5e {
+    wide = "{Char(u32(code))}"
+    expect key_of("{before}{wide}{after}") == key_of("{before}{unicode.nfkc(wide)}{after}")
+  }
+}
+
+test "a full-width letter takes accents as its ordinary form does" {
+  (wide, ordinary) = each(("Ｅ\u{301}", "é"), ("Ｉ\u{307}", "İ"), ("ｉ", "ı"), ("ｓ\u{327}", "Ş"))
+  expect key_of(wide) == key_of(ordinary)
+}
+
+test "no other form of a character is taken for its ordinary one" {
+  (a, b) = each(("\u{ff5f}", "\u{2985}"), ("\u{ff70}", "-"), ("ｱ", "ア"), ("²", "2"), ("①", "1"))
+  expect key_of(a) != key_of(b)
+}
