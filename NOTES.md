@@ -2,7 +2,11 @@
 
 ## Open questions about the spec
 
-None.
+- Should a heading typed at full width, `ｔｅｓｔ`, be the `test` column? It is, since full-width
+  characters count as ordinary ones wherever names are compared, and ignoring it would merge a lot's
+  tests. But the owner also asked that a run that was accepted before that rule keep its report, and
+  such a file's can't: the column used to be ignored, and the report now shows its tests. The other
+  choice is to refuse that heading.
 
 ## Rules that must always hold
 
@@ -22,6 +26,8 @@ None.
    out. A mistake in a file stops the run, and no lot gets a verdict from part of a file.
 7. `--whole` changes no verdict, no choice of tests, no count, and neither the summary nor the exit
    code. Without it, the report has its usual title and two decimals.
+8. Spellings that count as one name keep doing so when more are added, and the report prints a name
+   as it was written.
 
 ## Other rules that a user would notice
 
@@ -37,11 +43,11 @@ None.
 - A row whose tray is named as a summary gets that reason, even if its other cells are blank or
   wrong. A lot may have such a name.
 - A tray that's listed twice in a test is refused, and so is a lot whose name is spelled two ways,
-  even in different tests. Names that differ only in case, in the kind or number of spaces between
-  words, in the kind of a dash, or in invisible characters, control characters included, are taken
-  for one name. So are columns' names.
-- The letters i, I, ı and İ are one, so "Kır" and "Kir" are one name. A dot above that's typed as a
-  character of its own is ignored on them, whatever other accents they have.
+  even in different tests. README.md lists the spellings that are one name. Control characters count
+  as invisible, apart from tabs and line breaks, which count as spaces.
+- A dot above that's typed as a character of its own is ignored on an i, whatever other accents the
+  i has.
+- Full-width digits count as ordinary ones only in names. A number that's typed with them is refused.
 - Names that a reader can tell apart, such as "01" and "1" or "A-1" and "A1", are different. So are
   those with a look-alike letter from another alphabet, or a curly apostrophe for a straight one. A
   mistyped lot name, or a ditto mark saved as one, makes a second lot with a verdict of its own,

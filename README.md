@@ -72,6 +72,23 @@ halves up, to look it up. `max_gap` is in percentage points, not seeds, with up 
 whose trays differ in size isn't covered. **The numbers in samples/table.csv are made up,** so use
 your lab's own table.
 
+## Which spellings are one name
+
+A lot that's spelled two ways is refused, and so is a tray that's listed twice in a test. For lots,
+trays and headings, two spellings count as one name if they differ only in:
+
+- Case. The letters i, I, ı and İ are all one, so `Mısır-1` is `MISIR-1`, and `Kır` is `Kir`.
+- Full-width characters, U+FF01 to U+FF5E, for their ordinary forms, so `Ｂ－７` is `B-7`.
+- The kind of a dash. Hyphens and minus signs count as dashes, and so do `ー` (U+30FC), `⁃` (U+2043)
+  and `˗` (U+02D7).
+- The kind or number of spaces between words, or spaces at either end.
+- Characters that can't be seen.
+- Whether a letter and its accent were typed as one character or two.
+
+**Any other difference makes a second lot,** with a verdict of its own, or a second tray. That
+includes `ș` for `ş`, Greek capitals without their accent (`ΣΙΤΑΡΙ` for `Σιτάρι`), `01` for `1` and
+`A1` for `A-1`. The report prints each name as it was written.
+
 ## Retests
 
 To enter a retest, give the trays file a `test` column, with a whole number from 1 to 9 in every

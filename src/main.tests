@@ -651,3 +651,29 @@ test "a change of keyboard doesn't split a lot" with scenarios {
     expect_no_second_lot("B-7", other)
   })
 }
+
+test "names are printed as they were written, and only a tray's whole name is a summary"
+    with scenarios {
+  trays = """
+    lot,test,tray,sown,sprouted,species
+    Mısır-1,1,Sıra 1,100,99,maize
+    Mısır-1,1,Sıra 2,100,98,maize
+    Total,1,Mean 1,100,80,oats
+    Total,1,Mean 2,100,81,oats
+
+    """
+  stdout = """
+    Germination in percent, with exact two-sided 95% confidence bounds
+
+    Lot      Test  Trays  Sown  Sprouted   Rate  Lower  Upper   Gap  Allowed  Verdict
+    Mısır-1     1      2   200       197  98.50  95.67  99.69  1.00    10.00  pass
+    Total       1      2   200       161  80.50  74.32  85.76  1.00    10.00  pass
+
+    2 lots: 2 within tolerance, 0 to retest, 0 not covered by the table
+
+    """
+  with_tool(() => {
+    expect run_on(trays, each("--between between", "")) == CommandResult { stdout }
+    expect run_on(trays.replace("Total", "Ｂー７")).stdout.contains("\nＢー７ ")
+  })
+}
