@@ -677,3 +677,13 @@ test "names are printed as they were written, and only a tray's whole name is a 
     expect run_on(trays.replace("Total", "Ｂー７")).stdout.contains("\nＢー７ ")
   })
 }
+
+test "ditto marks can't hide a tray behind a line that ends in a CR alone" with scenarios {
+  ending = each("\n", "\r")
+  rows = "A,1,100,90,dry\nA,2,100,91,\"{ending}A,3,100,60,\"\nA,4,100,92,\n"
+  message = "a quoted cell may hide rows, so look for a stray quote or join its lines"
+  with_tool(() => {
+    expect run_on("lot,tray,sown,sprouted,note\n{rows}", "", gaps_text + "3,100,0,100,10\n")
+      == refusal("trays: line 3: {message}")
+  })
+}
