@@ -203,6 +203,42 @@ test "whatever the notes are, every tray counts or the file is refused" {
   expect found.lots.map(lot => (lot.name, lot.latest().trays.counts.size)) == [("A", 3)]
 }
 
+table Ending | chars: Str {
+  lf         | "\n"
+  cr_lf      | "\r\n"
+  cr         | "\r"
+}
+
+// Returns a file with a column of notes, in which each row has its own note and line ending.
+fn file_with(header: [Text], rows: [List<Text>], column: Size, typed: [(Note, Ending)]) -> Text {
+  var text = line_with(:plain, column, header)
+  for at, (note, ending) in typed {
+    text.add(line_with(note, column, rows[at]).replace("\n", ending.chars))
+  }
+
+  text
+}
+
+test "however its lines end, every row of any file counts or the file is refused" {
+  column = each(0..=4)
+  first = (each(Note.all), each(Ending.all))
+  second = (each(Note.all), each(Ending.all))
+  typed = [first, second, (each(Note.plain, Note.ditto), Ending.lf)]
+  is_tidy = typed.all(((note, ending)) => note is :plain | :two_lines and ending is not :cr)
+
+  trays: List<List<Text>> = List.filled_by(3, at => ["A", "{at}", "100", "90"])
+  text = file_with(tray_columns, trays, column, typed)
+  found: Size? = (parse_lots(text).lots[0].latest().trays.counts.size) catch _ { none }
+  expect found == 3 or (found is none and not is_tidy)
+
+  rows: List<List<Text>> = List.filled_by(3, at => ["{at + 2}", "100", "0", "100", "10"])
+  for compared in Compared.all {
+    table_text = file_with(compared.columns(), rows, column, typed)
+    listed: Size? = (parse_table(table_text, compared).rows.size) catch _ { none }
+    expect listed == 3 or (listed is none and not is_tidy)
+  }
+}
+
 const tests_header = "lot,test,tray,sown,sprouted\n"
 
 fn mistake_in_tests(rows: Str) -> Text {
