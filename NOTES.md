@@ -59,7 +59,8 @@
 - A RETEST on test 9 stands, and there's no tenth test.
 - A quoted cell that runs over several lines is refused if it has enough commas for a row: 3 in the
   trays file, with or without a `test` column, and 4 in either table. Two ditto marks (") would
-  otherwise hide the rows between them.
+  otherwise hide the rows between them. A line ends at an LF, a CR LF or a CR alone, and at no other
+  character. Outside quotes, a CR alone is refused.
 - A trays file with no trays is refused. A table with no rows is accepted, and covers nothing.
 - A table is refused if two rows for the same number and size of trays, or of tests, share a rate.
 - Tests are compared if they have the same number of seeds, even if their trays differ in number.

@@ -176,9 +176,10 @@ fn next_row(edit reader: csv.Reader, needed_cells: Size) -> Bool {
 
 // Two stray quotes in one column, such as ditto marks, make a single cell of all that's between
 // them. If that loses a row, the cell has a line break and the commas between the cells that a row
-// needs. It may have any number more, since the rows inside it were never checked.
+// needs. It may have any number more, since the rows inside it were never checked. That's also why
+// a CR alone counts as a break: the reader only refuses one that's outside quotes.
 fn may_hide_a_row(cell: Str, needed_cells: Size) -> Bool {
-  cell.has('\n') and cell.count(",") + 1 >= needed_cells
+  (cell.has('\n') or cell.has('\r')) and cell.count(",") + 1 >= needed_cells
 }
 
 fn position_of(column: Str, header: [Text], line: Size) -> Size {

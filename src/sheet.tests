@@ -59,7 +59,13 @@ test "the header can't hide a row either" {
 }
 
 test "a note may have line breaks, or commas, or both if it has too few commas for a row" {
-  note = each("dry, cold, dark, old, small", "dry\ncold", "dry,\ncold", "dry, cold,\ndark")
+  note = each(
+    "dry, cold, dark, old, small",
+    "dry\ncold",
+    "dry,\ncold",
+    "dry, cold,\ndark",
+    "dry, cold,\rdark",
+  )
   expect records("a,b,c,d,note\n1,1,1,1,\"{note}\"\n2,2,2,2,", ["a", "b", "c", "d"]).size == 2
 }
 
