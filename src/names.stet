@@ -9,7 +9,9 @@ const dot_above: Char = '\u{307}'
 pub fn key_of(name: Str) -> Text {
   var seen = ""
   for char in name.chars {
-    if is_space(char) {
+    if char is '!'..='~' {
+      seen.push_char(char)  // Most characters are these, which need no search of Unicode's tables.
+    } else if is_space(char) {
       seen.push(' ')
     } else if is_dash(char) {
       seen.push('-')
@@ -28,7 +30,9 @@ fn at_ordinary_width(char: Char) -> Char {
 
 // Turkish pairs i with İ and ı with I, where other languages pair i with I. A key is in lower case,
 // so it has an İ as an i and a dot above, and other accents may stand between the two.
-fn with_plain_i(key: Str) -> Text {
+fn with_plain_i(take key: Text) -> Text {
+  if key.is_ascii() { return key }
+
   var plain = "", is_on_i = false
   for char in unicode.nfd(key).chars {
     if not is_mark(char) { is_on_i = char is 'i' | 'ı' }
