@@ -145,7 +145,8 @@ Proved, for any files and any confidence level ("just when" means "if, and only 
 
 - **Reading.** Unless the run is refused, each row that isn't blank becomes one tray or one row of
   its table, with the names and numbers that stand under its headings. No lot or tray has a blank
-  name, and no tray is named `mean`, `average`, `avg`, `total` or `sum`.
+  name, and no tray's name compares as `mean`, `average`, `avg`, `total` or `sum`. How names
+  compare is only tested.
 - **Gathering.** Every tray counts once, toward the lot and test that it names, and each lot appears
   once. Noticing that the file has a `test` column is only tested. Once its rows are read, a trays
   file is refused just when it has no trays, a tray is listed twice in a test, or a lot is spelled
@@ -188,7 +189,7 @@ Also only tested:
 
 - That a well-formed file is accepted, and the wording and line number of each mistake.
 - Which names of lots, trays or columns count as two spellings of one, and which count as blank.
-- The check for rows hidden by stray quotes.
+- The check for rows hidden by stray quotes, with each kind of line ending.
 - The order of the lots, the title with its level, the summary's other counts, that the Test cell
   names the right tests, the words after "RETEST" or "NOT COVERED", and that the page has nothing
   else on it.
