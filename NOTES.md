@@ -47,7 +47,7 @@
   as invisible, apart from tabs and line breaks, which count as spaces.
 - A dot above that's typed as a character of its own is ignored on an i, whatever other accents the
   i has.
-- Full-width digits count as ordinary ones only in names. A number that's typed with them is refused.
+- Full-width digits count as ordinary ones only in names. A number typed with them is refused.
 - Names that a reader can tell apart, such as "01" and "1" or "A-1" and "A1", are different. So are
   those with a look-alike letter from another alphabet, or a curly apostrophe for a straight one. A
   mistyped lot name, or a ditto mark saved as one, makes a second lot with a verdict of its own,
