@@ -3,11 +3,8 @@ import ./gathering { Tray }
 import ./lots { Count, Lot, TestNumber, max_seeds, max_tests }
 import ./names
 import ./percent
-import ./sheet { Mistake, Record }
+import ./sheet { Column, Mistake, Need, Record }
 import ./tolerance { Row, Table }
-
-const tray_columns: List<Text> = ["lot", "tray", "sown", "sprouted"]
-const optional_tray_columns: List<Text> = ["test"]
 
 // What a spreadsheet calls the row that sums up the trays above it.
 const summary_names: List<Text> = ["mean", "average", "avg", "total", "sum"]
@@ -20,8 +17,19 @@ pub table Compared | number_column: Str | size_column: Str {
   tests            | "tests"            | "seeds_per_test"
 }
 
-fn Compared.columns(self) -> List<Text> {
-  [@number_column, @size_column, "rate_from", "rate_to", "max_gap"]
+fn table_columns(compared: Compared) -> List<Column> {
+  sheet.required([compared.number_column, compared.size_column, "rate_from", "rate_to", "max_gap"])
+}
+
+// The test column may be left out, unless the lots' tests are to be compared.
+fn tray_columns(compares_tests: Bool) -> List<Column> {
+  need: Need = if compares_tests {
+    :this_run("add that column or leave out --between")
+  } else {
+    :optional
+  }
+
+  sheet.required(["lot", "tray", "sown", "sprouted"]) + [Column { name: "test", need }]
 }
 
 spec fn is_tray_in(tray: Tray, record: Record) -> Bool {
@@ -53,7 +61,6 @@ spec fn is_row_in(row: Row, record: Record, compared: Compared) -> Bool {
     and record.has_percent("max_gap", row.max_gap)
 }
 
-// The test column may be left out, unless the lots' tests are to be compared.
 pub fn parse_lots(text: Str, compares_tests: Bool = false) -> TraysFile {
   claim if succeeds and compares_tests { result.has_test_column }
   claim if succeeds {
@@ -74,24 +81,17 @@ pub fn parse_lots(text: Str, compares_tests: Bool = false) -> TraysFile {
   }
 }
 
-// Returns what to do about a missing test column, or none if that's no mistake.
-fn test_advice(compares_tests: Bool) -> Text? {
-  if compares_tests { "add that column or leave out --between" } else { none }
-}
-
 fn parse_trays(text: Str, compares_tests: Bool) -> List<Tray> {
   claim if succeeds and compares_tests { result.all(tray => tray.test is not none) }
 
   // Each record becomes one tray, so one that can't be read is never passed over.
-  spec advice = test_advice(compares_tests)
   claim if succeeds {
-    sheet.records(text, tray_columns, optional_tray_columns, advice) returns records
+    sheet.records(text, tray_columns(compares_tests)) returns records
       and result.size == records.size
       and every i, tray in result { is_tray_in(tray, records[i]) }
   }
 
-  sheet.records(text, tray_columns, optional_tray_columns, test_advice(compares_tests))
-    .map(parse_tray)
+  sheet.records(text, tray_columns(compares_tests)).map(parse_tray)
 }
 
 fn parse_tray(record: Record) -> Tray {
@@ -120,12 +120,12 @@ fn parse_tray(record: Record) -> Tray {
 pub fn parse_table(text: Str, compared: Compared) -> Table {
   // The table has the file's rows, and no others.
   claim if succeeds {
-    sheet.records(text, compared.columns()) returns listed
+    sheet.records(text, table_columns(compared)) returns listed
       and result.rows.size == listed.size
       and every i, row in result.rows { is_row_in(row, listed[i], compared) }
   }
 
-  records = sheet.records(text, compared.columns())
+  records = sheet.records(text, table_columns(compared))
   var tolerances = Table()
   for at, record in records {
     invariant tolerances.rows.size == at

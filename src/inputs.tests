@@ -190,7 +190,7 @@ fn line_with(note: Note, column: Size, cells: [Text]) -> Text {
 test "whatever the notes are, every tray counts or the file is refused" {
   column = each(0..=4)
   notes = [each(Note.all), each(Note.all), each(Note.all)]
-  var text = line_with(:plain, column, tray_columns)
+  var text = line_with(:plain, column, ["lot", "tray", "sown", "sprouted"])
   for at, note in notes {
     text.add(line_with(note, column, ["A", "{at}", "100", "90"]))
   }
@@ -227,13 +227,14 @@ test "however its lines end, every row of any file counts or the file is refused
   is_tidy = typed.all(((note, ending)) => note is :plain | :two_lines and ending is not :cr)
 
   trays: List<List<Text>> = List.filled_by(3, at => ["A", "{at}", "100", "90"])
-  text = file_with(tray_columns, trays, column, typed)
+  text = file_with(["lot", "tray", "sown", "sprouted"], trays, column, typed)
   found: Size? = (parse_lots(text).lots[0].latest().trays.counts.size) catch _ { none }
   expect found == 3 or (found is none and not is_tidy)
 
   rows: List<List<Text>> = List.filled_by(3, at => ["{at + 2}", "100", "0", "100", "10"])
   for compared in Compared.all {
-    table_text = file_with(compared.columns(), rows, column, typed)
+    table_text =
+      file_with(table_columns(compared).map(each_column => each_column.name), rows, column, typed)
     listed: Size? = (parse_table(table_text, compared).rows.size) catch _ { none }
     expect listed == 3 or (listed is none and not is_tidy)
   }

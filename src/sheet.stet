@@ -7,6 +7,17 @@ import ./percent { Hundredths, Percent }
 
 pub data Mistake { line: Size, message: Text }
 
+// A column to read. Its name is the key of its heading.
+pub data Column { name: Text, need: Need }
+
+pub type Need =
+  | always                  // Every file of this kind has the column.
+  | optional                // It's read if the file has it.
+  | this_run(remedy: Text)  // Other runs do without it, so the mistake says what to do.
+
+// Returns columns that every file of a kind has.
+pub fn required(names: [Text]) -> List<Column> { names.map(name => Column { name, need: :always }) }
+
 // One row's cells, trimmed, under the names of the columns that were asked for.
 pub type Record { pub readonly line: Size, cells: Map<Text, Text> }
 
@@ -32,28 +43,20 @@ spec fn Record.has_trimmed(self, column: Str, cell: [u8]) -> Bool {
   any text: Text { text.bytes == cell and @has_text(column, unicode.trim(text)) }
 }
 
-// Whether, for each of `columns`, the record has the cell of `row` that's under that heading.
-pub spec fn Record.is_from(self, row: [List<u8>], header: [List<u8>], columns: [Text]) -> Bool {
-  row.size == header.size and every column in columns {
-    any at in 0..header.size {
-      is_heading(header[at], column) and @has_trimmed(column, row[at])
-    }
-  }
+spec fn has_heading(header: [List<u8>], column: Str) -> Bool {
+  header.any(cell => is_heading(cell, column))
 }
 
-// Whether the record has a cell for just those of `optional` that are in the header, and each is
-// the cell of `row` that's under that heading.
-pub spec fn Record.has_optional(
-  self,
-  row: [List<u8>],
-  header: [List<u8>],
-  optional: [Text],
-) -> Bool {
-  every column in optional {
-    if header.any(cell => is_heading(cell, column)) {
-      @is_from(row, header, [column])
+// Whether the record has a cell for just those of `columns` that are in the header, and each is the
+// cell of `row` that's under that heading.
+pub spec fn Record.is_from(self, row: [List<u8>], header: [List<u8>], columns: [Column]) -> Bool {
+  row.size == header.size and every column in columns {
+    if has_heading(header, column.name) {
+      any at in 0..header.size {
+        is_heading(header[at], column.name) and @has_trimmed(column.name, row[at])
+      }
     } else {
-      not @has(column)
+      not @has(column.name)
     }
   }
 }
@@ -63,51 +66,42 @@ spec fn is_plain(reader: csv.Reader) -> Bool {
 }
 
 // Returns the rows under the header, apart from blank ones. The header may have the `columns` in
-// any order and any case, and others beside them. Those in `optional` are read if it has them. If
-// `advice` is given, this file needs those too, and it's what to do about one that's missing.
-pub fn records(
-  text: Str,
-  columns: [Text],
-  optional: [Text] = [],
-  advice: Str? = none,
-) -> List<Record> {
+// any order and any case, and others beside them.
+pub fn records(text: Str, columns: [Column]) -> List<Record> {
   // No row is lost or repeated, and no cell is taken from another row or column.
   spec rows = filled_rows(csv.without_bom(text, true))
   claim if succeeds {
     rows.size == result.size + 1
       and every i, record in result { record.is_from(rows[i + 1], rows[0], columns) }
-      and every i, record in result { record.has_optional(rows[i + 1], rows[0], optional) }
   }
 
-  claim if succeeds and advice is not none {
-    every column in optional { rows[0].any(cell => is_heading(cell, column)) }
-  }
-
-  var reader = csv.reader(text, ',')
-  if not next_row(edit reader, columns.size) {
-    fail Mistake { line: 1, message: "expected the header {columns.join(",")}" }
-  }
-
-  header = reader.row.map(name => key_of(name))
-  present = columns + optional.filter(column => header.has(column))
-  positions = present.map(column => position_of(column, header, reader.line))
-  if advice is some(remedy) and optional.first_where(name => not header.has(name)) is some(column) {
-    fail Mistake {
-      line: reader.line,
-      message: "the header has no column named {column}, so {remedy}",
+  claim if succeeds {
+    every column in columns {
+      column.need is :optional or has_heading(rows[0], column.name)
     }
   }
 
+  // The shortest row that a file of this kind can have sets how many commas may hide a row. It
+  // leaves out a column that only some runs need, or an option would change which notes are safe.
+  shortest_row = columns.filter(column => column.need is :always).map(column => column.name)
+
+  var reader = csv.reader(text, ',')
+  if not next_row(edit reader, shortest_row.size) {
+    fail Mistake { line: 1, message: "expected the header {shortest_row.join(",")}" }
+  }
+
+  header = reader.row.map(name => key_of(name))
+  wanted = columns.filter(column => column.need is not :optional or header.has(column.name))
+  positions = wanted.map(column => position_of(column, header, reader.line))
   prove header.size == rows[0].size
-  prove every i, column in present {
-    positions[i] < header.size and is_heading(rows[0][positions[i]], column)
+  prove every i, column in wanted {
+    positions[i] < header.size and is_heading(rows[0][positions[i]], column.name)
   }
 
   var found = List<Record>()
-  while next_row(edit reader, columns.size) {
+  while next_row(edit reader, shortest_row.size) {
     // Each row so far has its record, and the reader has just the later ones left.
     invariant every i, record in found { record.is_from(rows[i + 1], rows[0], columns) }
-    invariant every i, record in found { record.has_optional(rows[i + 1], rows[0], optional) }
     invariant filled_rows(reader.remaining()) == rows[found.size + 1..]
 
     if reader.row.size != header.size {
@@ -117,11 +111,12 @@ pub fn records(
       }
     }
 
-    record = Record { line: reader.line, cells: pick(reader.row, present, positions) }
+    record = Record { line: reader.line, cells: pick(reader.row, wanted, positions) }
     prove are_same_cells(reader.row, rows[found.size + 1])
-    prove every column in present {
+    prove every column in wanted {
       any at in 0..header.size {
-        is_heading(rows[0][at], column) and record.has_trimmed(column, rows[found.size + 1][at])
+        is_heading(rows[0][at], column.name)
+          and record.has_trimmed(column.name, rows[found.size + 1][at])
       }
     }
 
@@ -132,19 +127,19 @@ pub fn records(
 }
 
 // Returns the trimmed cell at each column's position.
-fn pick(row: [Text], columns: [Text], positions: [Size]) -> Map<Text, Text> {
+fn pick(row: [Text], columns: [Column], positions: [Size]) -> Map<Text, Text> {
   require positions.size == columns.size
-  claim every column, _ in result { columns.has(column) }
+  claim every name, _ in result { columns.any(column => column.name == name) }
   claim every column in columns {
     any i in 0..columns.size {
-      columns[i] == column
-        and result.get(column) is some(cell)
+      columns[i].name == column.name
+        and result.get(column.name) is some(cell)
         and cell == unicode.trim(row[positions[i]])
     }
   }
 
   var cells = Map<Text, Text>()
-  for at, column in columns { cells[column] = unicode.trim(row[positions[at]]) }
+  for at, column in columns { cells[column.name] = unicode.trim(row[positions[at]]) }
   cells
 }
 
@@ -182,13 +177,16 @@ fn may_hide_a_row(cell: Str, needed_cells: Size) -> Bool {
   (cell.has('\n') or cell.has('\r')) and cell.count(",") + 1 >= needed_cells
 }
 
-fn position_of(column: Str, header: [Text], line: Size) -> Size {
-  claim if succeeds { result < header.size and header[result] == column }
+fn position_of(column: Column, header: [Text], line: Size) -> Size {
+  claim if succeeds { result < header.size and header[result] == column.name }
 
-  position = header.find_where(name => name == column)
-    else fail Mistake { line, message: "the header has no column named {column}" }
-  if header.count(name => name == column) > 1 {
-    fail Mistake { line, message: "the header has more than one column named {column}" }
+  position = header.find_where(name => name == column.name) else {
+    advice = if column.need is :this_run(remedy) { ", so {remedy}" } else { "" }
+    fail Mistake { line, message: "the header has no column named {column.name}{advice}" }
+  }
+
+  if header.count(name => name == column.name) > 1 {
+    fail Mistake { line, message: "the header has more than one column named {column.name}" }
   }
 
   position

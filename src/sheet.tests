@@ -1,5 +1,5 @@
 fn pairs(text: Str) -> List<(Size, Text, Seeds)> {
-  records(text, ["name", "n"])
+  records(text, required(["name", "n"]))
     .map(row => (row.line, "{row.text("name")}", row.whole_number("n", 1, 9)))
 }
 
@@ -20,13 +20,25 @@ test "a header has each column once" {
 }
 
 test "an optional column is read if it's there, and can't be there twice" {
-  expect records("N ,name\n7,a", ["name"], ["n"]).map(row => row.whole_number("n", 1, 9)) == [7]
-  expect records("n,name\n,a", ["name"], ["n"]).map(row => row.has("n")) == [true]
-  expect records("name\na", ["name"], ["n"]).map(row => row.has("n")) == [false]
-  expect records("name,n,N", ["name"], ["n"]) fails Mistake {
+  columns = required(["name"]) + [Column { name: "n", need: :optional }]
+  expect records("N ,name\n7,a", columns).map(row => row.whole_number("n", 1, 9)) == [7]
+  expect records("n,name\n,a", columns).map(row => row.has("n")) == [true]
+  expect records("name\na", columns).map(row => row.has("n")) == [false]
+  expect records("name,n,N", columns) fails Mistake {
     line: 1,
     message: "the header has more than one column named n",
   }
+}
+
+test "a column that only this run needs comes with its remedy, and isn't in the usual header" {
+  columns = required(["name"]) + [Column { name: "n", need: :this_run("add it") }]
+  expect records("n,name\n7,a", columns).map(row => row.whole_number("n", 1, 9)) == [7]
+  expect records("name\na,b", columns) fails Mistake {
+    line: 1,
+    message: "the header has no column named n, so add it",
+  }
+
+  expect records("", columns) fails Mistake { line: 1, message: "expected the header name" }
 }
 
 test "a bad row is reported with its line" {
@@ -66,12 +78,13 @@ test "a note may have line breaks, or commas, or both if it has too few commas f
     "dry, cold,\ndark",
     "dry, cold,\rdark",
   )
-  expect records("a,b,c,d,note\n1,1,1,1,\"{note}\"\n2,2,2,2,", ["a", "b", "c", "d"]).size == 2
+  expect records("a,b,c,d,note\n1,1,1,1,\"{note}\"\n2,2,2,2,", required(["a", "b", "c", "d"])).size
+    == 2
 }
 
 test "a note of several lines is refused once it has a row's commas" {
   note = each("dry, cold,\ndark, old", "dry, cold,\ndark, old, small")
-  expect records("a,b,c,d,note\n1,1,1,1,\"{note}\"", ["a", "b", "c", "d"]) fails Mistake {
+  expect records("a,b,c,d,note\n1,1,1,1,\"{note}\"", required(["a", "b", "c", "d"])) fails Mistake {
     line: 2,
     ..,
   }
