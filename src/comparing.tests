@@ -1,4 +1,4 @@
-import ./samples { between_table, group_of, lot_with }
+import ./helpers { between_table, group_of, lot_with }
 import ./tolerance { Comparison, Lookup }
 import ./percent
 

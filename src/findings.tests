@@ -1,4 +1,4 @@
-import ./samples { group_of, lab_tables, lot_of, lot_with }
+import ./helpers { group_of, lab_tables, lot_of, lot_with }
 
 test "a lot of one test has only its result" {
   finding = Finding(lot_of(100, [95, 78, 90, 88]), lab_tables(), 95)

@@ -1,4 +1,4 @@
-import ./samples { group_of }
+import ./helpers { group_of }
 
 test "a lot's rate pools its seeds, so a small tray weighs less" {
   trays = Group([Count { sown: 100, sprouted: 90 }, Count { sown: 20, sprouted: 10 }])

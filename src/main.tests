@@ -1,6 +1,6 @@
 // These tests run the real main on a simulated machine.
 import server/scenarios { CommandResult, run_command, start_command, write_file }
-import ./samples
+import ./helpers
 
 const table_text = "trays,seeds_per_tray,rate_from,rate_to,max_gap\n2,5,0,90,20\n"
 const between_text = "tests,seeds_per_test,rate_from,rate_to,max_gap\n2,10,0,90,20\n"
@@ -186,8 +186,8 @@ fn test_rows(lot: Str, number: Int, sprouted: [Int], sown: [Int] = [100, 100, 10
 fn expect_with_lab_tables(tests: [Text], options: Str, expected: CommandResult) {
   with_tool(() => {
     write_file("trays", "lot,test,tray,sown,sprouted\n" + tests.join(""))
-    write_file("table", samples.lab_table_text)
-    write_file("between", samples.lab_between_text)
+    write_file("table", helpers.lab_table_text)
+    write_file("between", helpers.lab_between_text)
     expect run_command("trays --table table {options}") == expected
   })
 }

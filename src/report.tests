@@ -1,5 +1,5 @@
 import ./lots { Count, Group }
-import ./samples { group_of, lot_of, lot_with }
+import ./helpers { group_of, lot_of, lot_with }
 import ./tolerance { Row, Table }
 
 fn lenient_tables() -> Tables {

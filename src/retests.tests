@@ -1,5 +1,5 @@
 import ./lots { Group }
-import ./samples { group_of, lab_tables, lot_with }
+import ./helpers { group_of, lab_tables, lot_with }
 import ./tolerance { Comparison, Lookup }
 
 // Tests of 4 x 100 seeds. The first two have the same rate, and the table has no row for the third.

@@ -1,4 +1,4 @@
-import ./samples { group_of }
+import ./helpers { group_of }
 
 fn row_of(rate_from: WholePercent, rate_to: WholePercent, max_gap: Percent) -> Row {
   Row { replicates: 4, seeds_each: 100, rate_from, rate_to, max_gap }
