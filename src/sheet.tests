@@ -1,4 +1,6 @@
+// How CSV is read: the header, the cells, and then the check for rows that stray quotes would hide.
 import ./helpers { mistake_from }
+import ./inputs { Compared, parse_lots, parse_table }
 
 fn pairs(text: Str) -> List<(Size, Text, Seeds)> {
   records(text, required(["name", "n"]))
@@ -6,6 +8,37 @@ fn pairs(text: Str) -> List<(Size, Text, Seeds)> {
 }
 
 fn mistake_in_pairs(text: Str) -> Text { mistake_from(() => pairs(text)) }
+
+// What someone might type in a column of notes, with no thought for CSV's rules.
+table Note  | cells: List<Text> {
+  left_out  | []
+  plain     | ["mold"]
+  comma     | ["dry, cold"]
+  ditto     | ["\""]
+  unclosed  | ["\"dry"]
+  inches    | ["weak, under 1\""]
+  two_lines | ["\"dry,\ncold\""]
+}
+
+table Ending | chars: Str {
+  lf         | "\n"
+  cr_lf      | "\r\n"
+  cr         | "\r"
+}
+
+fn line_with(note: Note, column: Size, cells: [Text]) -> Text {
+  (cells[..column] + note.cells + cells[column..]).join(",") + "\n"
+}
+
+// Returns a file with a column of notes, in which each row has its own note and line ending.
+fn file_with(header: [Text], rows: [List<Text>], column: Size, typed: [(Note, Ending)]) -> Text {
+  var text = line_with(:plain, column, header)
+  for at, (note, ending) in typed {
+    text.add(line_with(note, column, rows[at]).replace("\n", ending.chars))
+  }
+
+  text
+}
 
 test "a spreadsheet's export is read as it is" {
   expect pairs("\u{feff}N ,Note, Name,,\r\n 1,x,\"a, b\",,\r\n,,,,\r\n\r\n2,,c\u{a0},,")
@@ -87,5 +120,62 @@ test "a note of several lines is refused once it has a row's commas" {
   expect records("a,b,c,d,note\n1,1,1,1,\"{note}\"", required(["a", "b", "c", "d"])) fails Mistake {
     line: 2,
     ..,
+  }
+}
+
+test "a test column doesn't let a note of several lines have more commas" {
+  text = "lot,test,tray,sown,sprouted,note\nA,1,1,9,9,\"dry, cold,\ndark, old\""
+  expect parse_lots(text, compares_tests: each(false, true)) fails Mistake { line: 2, .. }
+}
+
+test "ditto marks can't hide a tray, however many commas are between them" {
+  rows = each(
+    "A,3,100,50\nA,4,100,50,\"",
+    "A,3,100,50,dry, cold\nA,4,100,50,\"",
+    ",,\nA,3,100,50,\"",
+    "A,3,100,50,weak, under 1\"",
+  )
+  text = "lot,tray,sown,sprouted,note\nA,1,100,90,mold\nA,2,100,90,\"\n{rows}"
+  expect parse_lots(text) fails Mistake { line: 3, .. }
+}
+
+test "whatever the notes are, every tray counts or the file is refused" {
+  column = each(0..=4)
+  notes = [each(Note.all), each(Note.all), each(Note.all)]
+  var text = line_with(:plain, column, ["lot", "tray", "sown", "sprouted"])
+  for at, note in notes {
+    text.add(line_with(note, column, ["A", "{at}", "100", "90"]))
+  }
+
+  found = parse_lots(text) catch _ {
+    expect notes.any(note => note is not :plain | :two_lines)
+    return
+  }
+
+  expect found.lots.map(lot => (lot.name, lot.latest().trays.counts.size)) == [("A", 3)]
+}
+
+test "however its lines end, every row of any file counts or the file is refused" {
+  column = each(0..=4)
+  first = (each(Note.all), each(Ending.all))
+  second = (each(Note.all), each(Ending.all))
+  typed = [first, second, (each(Note.plain, Note.ditto), Ending.lf)]
+  is_tidy = typed.all(((note, ending)) => note is :plain | :two_lines and ending is not :cr)
+
+  trays: List<List<Text>> = List.filled_by(3, at => ["A", "{at}", "100", "90"])
+  text = file_with(["lot", "tray", "sown", "sprouted"], trays, column, typed)
+  found: Size? = (parse_lots(text).lots[0].latest().trays.counts.size) catch _ { none }
+  expect found == 3 or (found is none and not is_tidy)
+
+  rows: List<List<Text>> = List.filled_by(3, at => ["{at + 2}", "100", "0", "100", "10"])
+  for compared in Compared.all {
+    table_text = file_with(
+      [compared.number_column, compared.size_column, "rate_from", "rate_to", "max_gap"],
+      rows,
+      column,
+      typed,
+    )
+    listed: Size? = (parse_table(table_text, compared).rows.size) catch _ { none }
+    expect listed == 3 or (listed is none and not is_tidy)
   }
 }
