@@ -1,6 +1,7 @@
 // How CSV is read: the header, the cells, and then the check for rows that stray quotes would hide.
-import ./helpers { mistake_from }
+import ./helpers { Format, mistake_from }
 import ./inputs { Compared, parse_lots, parse_table }
+import ./lots { Lot }
 
 fn pairs(text: Str) -> List<(Size, Text, Seeds)> {
   records(text, required(["name", "n"]))
@@ -26,17 +27,19 @@ table Ending | chars: Str {
   cr         | "\r"
 }
 
-fn line_with(note: Note, column: Size, cells: [Text]) -> Text {
-  (cells[..column] + note.cells + cells[column..]).join(",") + "\n"
+// A note, and the ending of its line and of any line inside it.
+data Typed { note: Note, ending: Ending }
+
+fn Typed.line(self, cells: [Text], column: Size) -> Text {
+  line = (cells[..column] + @note.cells + cells[column..]).join(",") + "\n"
+  line.replace("\n", @ending.chars)
 }
 
-// Returns a file with a column of notes, in which each row has its own note and line ending.
-fn file_with(header: [Text], rows: [List<Text>], column: Size, typed: [(Note, Ending)]) -> Text {
-  var text = line_with(:plain, column, header)
-  for at, (note, ending) in typed {
-    text.add(line_with(note, column, rows[at]).replace("\n", ending.chars))
-  }
-
+// Returns a file whose `column` has notes, with one row for each of them.
+fn file_with(format: Format, column: Size, notes: [Typed], row_at: fn(Size) -> List<Text>) -> Text {
+  headings: List<Text> = format.header.trim().split(',').map(heading => "{heading}")
+  var text = Typed { note: :plain, ending: :lf }.line(headings, column)
+  for at, typed in notes { text.add(typed.line(row_at(at), column)) }
   text
 }
 
@@ -111,16 +114,14 @@ test "a note may have line breaks, or commas, or both if it has too few commas f
     "dry, cold,\ndark",
     "dry, cold,\rdark",
   )
-  expect records("a,b,c,d,note\n1,1,1,1,\"{note}\"\n2,2,2,2,", required(["a", "b", "c", "d"])).size
-    == 2
+  columns = required(["a", "b", "c", "d"])
+  expect records("a,b,c,d,note\n1,1,1,1,\"{note}\"\n2,2,2,2,", columns).size == 2
 }
 
 test "a note of several lines is refused once it has a row's commas" {
   note = each("dry, cold,\ndark, old", "dry, cold,\ndark, old, small")
-  expect records("a,b,c,d,note\n1,1,1,1,\"{note}\"", required(["a", "b", "c", "d"])) fails Mistake {
-    line: 2,
-    ..,
-  }
+  columns = required(["a", "b", "c", "d"])
+  expect records("a,b,c,d,note\n1,1,1,1,\"{note}\"", columns) fails Mistake { line: 2, .. }
 }
 
 test "a test column doesn't let a note of several lines have more commas" {
@@ -139,42 +140,25 @@ test "ditto marks can't hide a tray, however many commas are between them" {
   expect parse_lots(text) fails Mistake { line: 3, .. }
 }
 
-test "whatever the notes are, every tray counts or the file is refused" {
+test "whatever its notes and line endings, every row of any file counts or the file is refused" {
   column = each(0..=4)
-  notes = [each(Note.all), each(Note.all), each(Note.all)]
-  var text = line_with(:plain, column, ["lot", "tray", "sown", "sprouted"])
-  for at, note in notes {
-    text.add(line_with(note, column, ["A", "{at}", "100", "90"]))
+  notes = [
+    Typed { note: each(Note.all), ending: each(Ending.all) },
+    Typed { note: each(Note.all), ending: each(Ending.all) },
+    Typed { note: each(Note.all), ending: :lf },
+  ]
+  is_tidy = notes.all(typed => typed.note is :plain | :two_lines and typed.ending is not :cr)
+
+  text = file_with(:trays, column, notes, at => ["A", "{at}", "100", "90"])
+  found: List<Lot>? = (parse_lots(text).lots) catch _ { none }
+  if found is some(all_lots) {
+    expect all_lots.map(lot => (lot.name, lot.latest().trays.counts.size)) == [("A", 3)]
+  } else {
+    expect not is_tidy
   }
 
-  found = parse_lots(text) catch _ {
-    expect notes.any(note => note is not :plain | :two_lines)
-    return
-  }
-
-  expect found.lots.map(lot => (lot.name, lot.latest().trays.counts.size)) == [("A", 3)]
-}
-
-test "however its lines end, every row of any file counts or the file is refused" {
-  column = each(0..=4)
-  first = (each(Note.all), each(Ending.all))
-  second = (each(Note.all), each(Ending.all))
-  typed = [first, second, (each(Note.plain, Note.ditto), Ending.lf)]
-  is_tidy = typed.all(((note, ending)) => note is :plain | :two_lines and ending is not :cr)
-
-  trays: List<List<Text>> = List.filled_by(3, at => ["A", "{at}", "100", "90"])
-  text = file_with(["lot", "tray", "sown", "sprouted"], trays, column, typed)
-  found: Size? = (parse_lots(text).lots[0].latest().trays.counts.size) catch _ { none }
-  expect found == 3 or (found is none and not is_tidy)
-
-  rows: List<List<Text>> = List.filled_by(3, at => ["{at + 2}", "100", "0", "100", "10"])
-  for compared in Compared.all {
-    table_text = file_with(
-      [compared.number_column, compared.size_column, "rate_from", "rate_to", "max_gap"],
-      rows,
-      column,
-      typed,
-    )
+  for (format, compared) in [(Format.tolerances, Compared.trays), (:between, :tests)] {
+    table_text = file_with(format, column, notes, at => ["{at + 2}", "100", "0", "100", "10"])
     listed: Size? = (parse_table(table_text, compared).rows.size) catch _ { none }
     expect listed == 3 or (listed is none and not is_tidy)
   }
