@@ -20,22 +20,31 @@ pub fn lot_with(tests: [Group]) -> Lot {
 // Returns a lot of one test.
 pub fn lot_of(size: Seeds, sprouted: [Int]) -> Lot { lot_with([group_of(size, sprouted)]) }
 
+// The tables that every test uses, unless it's about another. Tests rely on their holes too, such
+// as 4 x 100 seeds at 50% and 3 x 100 at 87%.
 pub const lab_table_text = """
   trays,seeds_per_tray,rate_from,rate_to,max_gap
+  2,5,0,90,20
+  2,100,0,100,10
+  3,100,90,100,10
+  4,30,80,100,16.6
   4,100,95,100,8
   4,100,90,94,11
   4,100,80,89,14
   4,100,60,79,18
-  2,100,80,100,10
+  8,100,0,100,20
+
   """
 
 pub const lab_between_text = """
   tests,seeds_per_test,rate_from,rate_to,max_gap
+  2,10,0,60,10
   2,400,90,100,4
   2,400,80,89,5
   3,400,90,100,4.5
   3,400,75,89,6
   4,400,75,100,7
+
   """
 
 pub fn between_table() -> Table { inputs.parse_table(lab_between_text, :tests) }
@@ -50,6 +59,29 @@ pub table Format | header: Str {
   tests          | "lot,test,tray,sown,sprouted\n"
   tolerances     | "trays,seeds_per_tray,rate_from,rate_to,max_gap\n"
   between        | "tests,seeds_per_test,rate_from,rate_to,max_gap\n"
+}
+
+// One test of a lot, with a number of seeds for each of its trays.
+pub data Sowing {
+  lot: Text,
+  test: Int? = none,
+  sprouted: List<Int>,
+  sown: List<Int> = [100, 100, 100, 100],
+}
+
+// Returns a well-formed trays file, which has a test column if the sowings have numbers. A test
+// that's about the text of a file writes that out instead.
+pub fn trays_file(sowings: [Sowing]) -> Text {
+  format: Format = if sowings[0].test is none { :trays } else { :tests }
+  var text = copy format.header
+  for sowing in sowings {
+    test_cell = if sowing.test is some(number) { "{number}," } else { "" }
+    for at, sprouted in sowing.sprouted {
+      text.add("{sowing.lot},{test_cell}{at + 1},{sowing.sown[at]},{sprouted}\n")
+    }
+  }
+
+  text
 }
 
 // Returns the line and the message of the mistake that `read_file` finds, or "none".

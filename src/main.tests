@@ -1,25 +1,33 @@
 // These tests run the real main on a simulated machine.
-import server/scenarios { CommandResult, run_command, start_command, write_file }
-import ./helpers
+import server/scenarios { CommandResult, run_command, start_command }
+import ./helpers { Format, Sowing, lab_between_text, lab_table_text, trays_file }
 
-const table_text = "trays,seeds_per_tray,rate_from,rate_to,max_gap\n2,5,0,90,20\n"
-const between_text = "tests,seeds_per_test,rate_from,rate_to,max_gap\n2,10,0,90,20\n"
-const trays_text = "lot,tray,sown,sprouted\nA,1,5,2\nA,2,5,3\n"
 const sample_table: [u8] = embed "../samples/table.csv"
 const sample_between: [u8] = embed "../samples/between.csv"
 const sample_retests: [u8] = embed "../samples/retests.csv"
 const sample_trays: [u8] = embed "../samples/trays.csv"
 
-fn with_tool(scene: fn()) {
-  scenarios.run(
-    main,
-    autostart: false,
-    files: [("table", table_text), ("between", between_text), ("trays", trays_text)],
-    scene,
-  )
+// Plays the scene on a machine with three files, which are named trays, table and between.
+fn with_files(trays: [u8], tolerances: [u8], between: [u8], scene: fn()) {
+  files = [("trays", trays), ("table", tolerances), ("between", between)]
+  scenarios.run(main, autostart: false, files: files, scene)
 }
 
-fn refusal(message: Str) -> CommandResult {
+// Runs the program once, on such a machine.
+pub fn germcheck(
+  arguments: Str,
+  trays: [u8],
+  tolerances: [u8] = lab_table_text,
+  between: [u8] = lab_between_text,
+) -> CommandResult {
+  var ran = CommandResult {}
+  with_files(trays, tolerances, between, () => { ran = run_command(arguments) })
+  ran
+}
+
+fn passing_lot() -> Sowing { Sowing { lot: "A", sprouted: [2, 3], sown: [5, 5] } }
+
+pub fn refusal(message: Str) -> CommandResult {
   CommandResult { exit_code: 2, stderr: "germcheck: {message}\n" }
 }
 
@@ -33,19 +41,15 @@ test "a run in which every lot passes exits with 0" with scenarios {
     1 lot: 1 within tolerance, 0 to retest, 0 not covered by the table
 
     """
-  with_tool(() => {
-    expect run_command("trays --table table") == CommandResult { stdout }
-  })
+  expect germcheck("trays --table table", trays_file([passing_lot()])) == CommandResult { stdout }
 }
 
 test "a retest, or a lot that isn't covered, exits with 1" with scenarios {
-  (rows, verdict) = each(("B,1,5,1\nB,2,5,3", "RETEST"), ("B,1,5,3", "NOT COVERED"))
-  with_tool(() => {
-    write_file("trays", trays_text + rows)
-    run = run_command("trays -t table")
-    expect run.exit_code == 1
-    expect run.stdout.lines()[4].contains(verdict)
-  })
+  (sprouted, verdict): (List<Int>, Str) = each(([1, 3], "RETEST"), ([3], "NOT COVERED"))
+  trays = trays_file([passing_lot(), Sowing { lot: "B", sprouted, sown: [5, 5] }])
+  run = germcheck("trays -t table", trays)
+  expect run.exit_code == 1
+  expect run.stdout.lines()[4].contains(verdict)
 }
 
 test "the samples give the report that the README shows" with scenarios {
@@ -62,11 +66,8 @@ test "the samples give the report that the README shows" with scenarios {
     5 lots: 3 within tolerance, 1 to retest, 1 not covered by the table
 
     """
-  with_tool(() => {
-    write_file("table", sample_table)
-    write_file("trays", sample_trays)
-    expect run_command("trays -t table") == CommandResult { exit_code: 1, stdout }
-  })
+  expect germcheck("trays -t table", sample_trays, sample_table)
+    == CommandResult { exit_code: 1, stdout }
 }
 
 test "the samples with retests give the report that the README shows" with scenarios {
@@ -86,68 +87,55 @@ test "the samples with retests give the report that the README shows" with scena
     3 lots: 3 within tolerance, 0 to retest, 0 not covered by the table
 
     """
-  with_tool(() => {
-    write_file("table", sample_table)
-    write_file("between", sample_between)
-    write_file("trays", sample_retests)
-    expect run_command("trays -t table --between between") == CommandResult { stdout }
-  })
+  expect germcheck("trays -t table --between between", sample_retests, sample_table, sample_between)
+    == CommandResult { stdout }
 }
 
 test "the technician chooses the level" with scenarios {
-  with_tool(() => {
-    output = run_command("trays -t table --confidence 99").stdout
-    expect output.contains(" 99% ") and output.contains(" 12.83 ") and output.contains(" 87.17 ")
-  })
+  output = germcheck("trays -t table --confidence 99", trays_file([passing_lot()])).stdout
+  expect output.contains(" 99% ") and output.contains(" 12.83 ") and output.contains(" 87.17 ")
 }
 
 test "a level that isn't a usable percentage is refused" with scenarios {
   level = each("0", "0.95", "100", "-5", "high", "99.9999999")
-  with_tool(() => {
-    run = run_command("trays -t table -c {level}")
-    expect run.exit_code == 2 and run.stdout == "" and run.stderr.contains("--confidence")
-  })
+  run = germcheck("trays -t table -c {level}", trays_file([passing_lot()]))
+  expect run.exit_code == 2 and run.stdout == "" and run.stderr.contains("--confidence")
 }
 
 test "a mistake in either file is named, and no lot gets a verdict" with scenarios {
-  with_tool(() => {
-    write_file("bad", trays_text + "A,3,5,6")
-    expect run_command("bad -t table")
-      == refusal(`bad: line 4: sprouted must be a whole number from 0 to 5, not "6"`)
-    expect run_command("table -t trays")
-      == refusal("trays: line 1: the header has no column named trays")
-    expect run_command("trays -t gone") == refusal("gone: no such file or folder")
-  })
+  trays = trays_file([passing_lot()])
+  expect germcheck("trays -t table", trays + "A,3,5,6")
+    == refusal(`trays: line 4: sprouted must be a whole number from 0 to 5, not "6"`)
+  expect germcheck("table -t trays", trays)
+    == refusal("trays: line 1: the header has no column named trays")
+  expect germcheck("trays -t gone", trays) == refusal("gone: no such file or folder")
 }
 
 test "the table for comparing tests is checked even if no lot needs it" with scenarios {
-  with_tool(() => {
-    write_file("trays", "lot,test,tray,sown,sprouted\nA,1,1,5,2\nA,1,2,5,3\n")
-    expect run_command("trays -t table --between between") == run_command("trays -t table")
-    write_file("bad", between_text + "2,10,90,100,5")
-    expect run_command("trays -t table --between bad")
-      == refusal("bad: line 3: its rates overlap those on line 2")
-    expect run_command("trays -t table --between table")
-      == refusal("table: line 1: the header has no column named tests")
-    expect run_command("trays -t table --between gone") == refusal("gone: no such file or folder")
-  })
+  trays = trays_file([Sowing { ..passing_lot(), test: 1 }])
+  expect germcheck("trays -t table --between between", trays) == germcheck("trays -t table", trays)
+  overlapping = Format.between.header + "2,10,0,90,20\n2,10,90,100,5"
+  expect germcheck("trays -t table --between between", trays, between: overlapping)
+    == refusal("between: line 3: its rates overlap those on line 2")
+  expect germcheck("trays -t table --between table", trays)
+    == refusal("table: line 1: the header has no column named tests")
+  expect germcheck("trays -t table --between gone", trays)
+    == refusal("gone: no such file or folder")
 }
 
 test "--between is needed just when a lot has several tests" with scenarios {
-  first_tests = "lot,test,tray,sown,sprouted\nA,1,1,5,2\nA,1,2,5,3\n"
-  with_tool(() => {
-    write_file("trays", first_tests)
-    run = run_command("trays -t table")
-    expect run.exit_code == 0 and run.stdout.contains("Lot  Test  Trays")
-    write_file("trays", first_tests + "A,2,1,5,2\nA,2,2,5,3\n")
-    expect run_command("trays -t table")
-      == refusal(`--between is needed, to compare the tests of lot "A"`)
-    expect run_command("trays -t table --between between").exit_code == 0
-  })
+  first = Sowing { ..passing_lot(), test: 1 }
+  run = germcheck("trays -t table", trays_file([first]))
+  expect run.exit_code == 0 and run.stdout.contains("Lot  Test  Trays")
+
+  retested = trays_file([first, Sowing { ..first, test: 2 }])
+  expect germcheck("trays -t table", retested)
+    == refusal(`--between is needed, to compare the tests of lot "A"`)
+  expect germcheck("trays -t table --between between", retested).exit_code == 0
 }
 
 test "a report that can't be delivered exits with 3" with scenarios {
-  with_tool(() => {
+  with_files(trays_file([passing_lot()]), lab_table_text, lab_between_text, () => {
     process = start_command("trays -t table")
     process.close_output()
     expect process.wait_for_exit(1m) == 3
@@ -164,42 +152,31 @@ fn damaged(text: Str, position: u16, new_byte: u8?) -> List<u8> {
 
 test "a damaged file gets a whole report or none" (is_table: Bool, position: u16, new_byte: u8?)
     with scenarios {
-  (name, text) = if is_table { ("table", table_text) } else { ("trays", trays_text) }
-  with_tool(() => {
-    write_file(name, damaged(text, position, new_byte))
-    run = run_command("trays -t table")
-    if run.exit_code == 2 {
-      expect run.stdout == "" and run.stderr.starts_with("germcheck: {name}: ")
-    } else {
-      expect run.exit_code <= 1 and run.stderr == "" and run.stdout.ends_with("by the table\n")
-    }
-  })
-}
+  trays = trays_file([passing_lot()])
 
-// Returns the rows for one test, whose trays have 100 seeds unless `sown` says otherwise.
-fn test_rows(lot: Str, number: Int, sprouted: [Int], sown: [Int] = [100, 100, 100, 100]) -> Text {
-  List
-    .filled_by(sprouted.size, at => "{lot},{number},{at + 1},{sown[at]},{sprouted[at]}\n")
-    .join("")
-}
+  // With just the row that the lot needs, the damage always falls where it matters.
+  one_row = Format.tolerances.header + "2,5,0,90,20\n"
+  (name, run) = if is_table {
+    ("table", germcheck("trays -t table", trays, damaged(one_row, position, new_byte)))
+  } else {
+    ("trays", germcheck("trays -t table", damaged(trays, position, new_byte)))
+  }
 
-fn expect_with_lab_tables(tests: [Text], options: Str, expected: CommandResult) {
-  with_tool(() => {
-    write_file("trays", "lot,test,tray,sown,sprouted\n" + tests.join(""))
-    write_file("table", helpers.lab_table_text)
-    write_file("between", helpers.lab_between_text)
-    expect run_command("trays --table table {options}") == expected
-  })
+  if run.exit_code == 2 {
+    expect run.stdout == "" and run.stderr.starts_with("germcheck: {name}: ")
+  } else {
+    expect run.exit_code <= 1 and run.stderr == "" and run.stdout.ends_with("by the table\n")
+  }
 }
 
 test "retests that agree pass, whatever the order of their rows" with scenarios {
-  tests = [
-    test_rows("Oats-7", 2, [89, 91, 87, 89]),
-    test_rows("Rye-3", 2, [92, 91, 92, 91]),
-    test_rows("Oats-7", 1, [95, 78, 90, 88]),
-    test_rows("Rye-3", 1, [96, 78, 88, 88]),
-    test_rows("Wheat-12", 1, [88, 92, 90, 90]),
-  ]
+  trays = trays_file([
+    Sowing { lot: "Oats-7", test: 2, sprouted: [89, 91, 87, 89] },
+    Sowing { lot: "Rye-3", test: 2, sprouted: [92, 91, 92, 91] },
+    Sowing { lot: "Oats-7", test: 1, sprouted: [95, 78, 90, 88] },
+    Sowing { lot: "Rye-3", test: 1, sprouted: [96, 78, 88, 88] },
+    Sowing { lot: "Wheat-12", test: 1, sprouted: [88, 92, 90, 90] },
+  ])
   stdout = """
     Germination in percent, with exact two-sided 95% confidence bounds
 
@@ -215,22 +192,22 @@ test "retests that agree pass, whatever the order of their rows" with scenarios 
     3 lots: 3 within tolerance, 0 to retest, 0 not covered by the table
 
     """
-  expect_with_lab_tables(tests, "--between between", CommandResult { stdout })
+  expect germcheck("trays --table table --between between", trays) == CommandResult { stdout }
 }
 
 test "a retested lot can need another retest" with scenarios {
-  tests = [
-    test_rows("Bean-1", 1, [95, 78, 88, 88]),
-    test_rows("Bean-1", 2, [92, 92, 92, 91]),
-    test_rows("Corn-2", 1, [90, 91, 89, 90]),
-    test_rows("Corn-2", 2, [97, 82, 91, 90]),
-    test_rows("Dill-3", 1, [95, 78, 90, 88]),
-    test_rows("Kale-4", 1, [90, 89, 89, 90], sown: [100, 99, 100, 100]),
-    test_rows("Kale-4", 2, [97, 82, 91, 90]),
-    test_rows("Leek-5", 1, [80, 80, 80, 80]),
-    test_rows("Leek-5", 2, [94, 94, 94, 94]),
-    test_rows("Leek-5", 3, [87, 87, 87, 87]),
-  ]
+  trays = trays_file([
+    Sowing { lot: "Bean-1", test: 1, sprouted: [95, 78, 88, 88] },
+    Sowing { lot: "Bean-1", test: 2, sprouted: [92, 92, 92, 91] },
+    Sowing { lot: "Corn-2", test: 1, sprouted: [90, 91, 89, 90] },
+    Sowing { lot: "Corn-2", test: 2, sprouted: [97, 82, 91, 90] },
+    Sowing { lot: "Dill-3", test: 1, sprouted: [95, 78, 90, 88] },
+    Sowing { lot: "Kale-4", test: 1, sprouted: [90, 89, 89, 90], sown: [100, 99, 100, 100] },
+    Sowing { lot: "Kale-4", test: 2, sprouted: [97, 82, 91, 90] },
+    Sowing { lot: "Leek-5", test: 1, sprouted: [80, 80, 80, 80] },
+    Sowing { lot: "Leek-5", test: 2, sprouted: [94, 94, 94, 94] },
+    Sowing { lot: "Leek-5", test: 3, sprouted: [87, 87, 87, 87] },
+  ])
   stdout = """
     Germination in percent, with exact two-sided 95% confidence bounds
 
@@ -253,26 +230,27 @@ test "a retested lot can need another retest" with scenarios {
     5 lots: 0 within tolerance, 5 to retest, 0 not covered by the table
 
     """
-  expect_with_lab_tables(tests, "--between between", CommandResult { exit_code: 1, stdout })
+  expect germcheck("trays --table table --between between", trays)
+    == CommandResult { exit_code: 1, stdout }
 }
 
 test "the largest set that agrees is reported, and then the one with the highest rate"
     with scenarios {
-  tests = [
-    test_rows("All", 1, [84, 84, 84, 84]),
-    test_rows("All", 2, [90, 90, 89, 89]),
-    test_rows("All", 3, [87, 87, 87, 87]),
-    test_rows("One", 1, [70, 90, 80, 80]),
-    test_rows("One", 2, [92, 92, 92, 92]),
-    test_rows("One", 3, [84, 84, 84, 84]),
-    test_rows("High", 1, [90, 90, 90, 90]),
-    test_rows("High", 2, [82, 82, 82, 82]),
-    test_rows("High", 3, [86, 86, 86, 86]),
-    test_rows("Four", 1, [88, 88, 88, 88]),
-    test_rows("Four", 2, [88, 88, 88, 88]),
-    test_rows("Four", 3, [70, 70, 70, 70]),
-    test_rows("Four", 4, [86, 86, 86, 86]),
-  ]
+  trays = trays_file([
+    Sowing { lot: "All", test: 1, sprouted: [84, 84, 84, 84] },
+    Sowing { lot: "All", test: 2, sprouted: [90, 90, 89, 89] },
+    Sowing { lot: "All", test: 3, sprouted: [87, 87, 87, 87] },
+    Sowing { lot: "One", test: 1, sprouted: [70, 90, 80, 80] },
+    Sowing { lot: "One", test: 2, sprouted: [92, 92, 92, 92] },
+    Sowing { lot: "One", test: 3, sprouted: [84, 84, 84, 84] },
+    Sowing { lot: "High", test: 1, sprouted: [90, 90, 90, 90] },
+    Sowing { lot: "High", test: 2, sprouted: [82, 82, 82, 82] },
+    Sowing { lot: "High", test: 3, sprouted: [86, 86, 86, 86] },
+    Sowing { lot: "Four", test: 1, sprouted: [88, 88, 88, 88] },
+    Sowing { lot: "Four", test: 2, sprouted: [88, 88, 88, 88] },
+    Sowing { lot: "Four", test: 3, sprouted: [70, 70, 70, 70] },
+    Sowing { lot: "Four", test: 4, sprouted: [86, 86, 86, 86] },
+  ])
   stdout = """
     Germination in percent, with exact two-sided 99% confidence bounds
 
@@ -298,23 +276,23 @@ test "the largest set that agrees is reported, and then the one with the highest
     4 lots: 4 within tolerance, 0 to retest, 0 not covered by the table
 
     """
-  expect_with_lab_tables(tests, "--between between -c 99", CommandResult { stdout })
+  expect germcheck("trays --table table --between between -c 99", trays) == CommandResult { stdout }
 }
 
 test "a retested lot that either table doesn't cover says why" with scenarios {
-  tests = [
-    test_rows("Uneven", 1, [90, 89, 89, 90], sown: [100, 99, 100, 100]),
-    test_rows("Uneven", 2, [90, 90, 90, 90]),
-    test_rows("Low", 1, [80, 80, 80, 80]),
-    test_rows("Low", 2, [50, 50, 50, 50]),
-    test_rows("Half", 1, [95, 78, 90, 88]),
-    test_rows("Half", 2, [88, 88]),
-    test_rows("Pair", 1, [72, 72, 72, 72]),
-    test_rows("Pair", 2, [71, 72, 72, 72]),
-    test_rows("Third", 1, [66, 66, 66, 66]),
-    test_rows("Third", 2, [88, 88, 88, 88]),
-    test_rows("Third", 3, [86, 86, 86, 86]),
-  ]
+  trays = trays_file([
+    Sowing { lot: "Uneven", test: 1, sprouted: [90, 89, 89, 90], sown: [100, 99, 100, 100] },
+    Sowing { lot: "Uneven", test: 2, sprouted: [90, 90, 90, 90] },
+    Sowing { lot: "Low", test: 1, sprouted: [80, 80, 80, 80] },
+    Sowing { lot: "Low", test: 2, sprouted: [50, 50, 50, 50] },
+    Sowing { lot: "Half", test: 1, sprouted: [95, 78, 90, 88] },
+    Sowing { lot: "Half", test: 2, sprouted: [88, 88] },
+    Sowing { lot: "Pair", test: 1, sprouted: [72, 72, 72, 72] },
+    Sowing { lot: "Pair", test: 2, sprouted: [71, 72, 72, 72] },
+    Sowing { lot: "Third", test: 1, sprouted: [66, 66, 66, 66] },
+    Sowing { lot: "Third", test: 2, sprouted: [88, 88, 88, 88] },
+    Sowing { lot: "Third", test: 3, sprouted: [86, 86, 86, 86] },
+  ])
   stdout = """
     Germination in percent, with exact two-sided 95% confidence bounds
 
@@ -339,17 +317,18 @@ test "a retested lot that either table doesn't cover says why" with scenarios {
     5 lots: 0 within tolerance, 0 to retest, 5 not covered by the table
 
     """
-  expect_with_lab_tables(tests, "--between between", CommandResult { exit_code: 1, stdout })
+  expect germcheck("trays --table table --between between", trays)
+    == CommandResult { exit_code: 1, stdout }
 }
 
 test "a tie goes to the later tests, and a lot in which all sprout has its bounds" with scenarios {
-  tests = [
-    test_rows("Tie", 1, [92, 91, 92, 91]),
-    test_rows("Tie", 2, [91, 92, 91, 92]),
-    test_rows("Tie", 3, [87, 87, 87, 86]),
-    test_rows("Full", 1, [100, 100, 100, 100]),
-    test_rows("Full", 2, [100, 100, 100, 100]),
-  ]
+  trays = trays_file([
+    Sowing { lot: "Tie", test: 1, sprouted: [92, 91, 92, 91] },
+    Sowing { lot: "Tie", test: 2, sprouted: [91, 92, 91, 92] },
+    Sowing { lot: "Tie", test: 3, sprouted: [87, 87, 87, 86] },
+    Sowing { lot: "Full", test: 1, sprouted: [100, 100, 100, 100] },
+    Sowing { lot: "Full", test: 2, sprouted: [100, 100, 100, 100] },
+  ])
   stdout = """
     Germination in percent, with exact two-sided 95% confidence bounds
 
@@ -365,41 +344,38 @@ test "a tie goes to the later tests, and a lot in which all sprout has its bound
     2 lots: 2 within tolerance, 0 to retest, 0 not covered by the table
 
     """
-  expect_with_lab_tables(tests, "--between between", CommandResult { stdout })
+  expect germcheck("trays --table table --between between", trays) == CommandResult { stdout }
 }
 
 test "a retest under a mistyped name is refused" with scenarios {
-  tests = [test_rows("Oats-7", 1, [95, 78, 90, 88]), test_rows("Oats7", 2, [89, 89, 89, 89])]
+  trays = trays_file([
+    Sowing { lot: "Oats-7", test: 1, sprouted: [95, 78, 90, 88] },
+    Sowing { lot: "Oats7", test: 2, sprouted: [89, 89, 89, 89] },
+  ])
   message = `trays: line 6: lot "Oats7" has a test 2, but no test 1`
-  expect_with_lab_tables(tests, "--between between", refusal(message))
+  expect germcheck("trays --table table --between between", trays) == refusal(message)
 }
 
 test "a retest without the table for comparing tests is refused" with scenarios {
-  tests = [test_rows("Oats-7", 1, [95, 78, 90, 88]), test_rows("Oats-7", 2, [89, 91, 87, 89])]
+  trays = trays_file([
+    Sowing { lot: "Oats-7", test: 1, sprouted: [95, 78, 90, 88] },
+    Sowing { lot: "Oats-7", test: 2, sprouted: [89, 91, 87, 89] },
+  ])
   message = `--between is needed, to compare the tests of lot "Oats-7"`
-  expect_with_lab_tables(tests, "", refusal(message))
+  expect germcheck("trays --table table", trays) == refusal(message)
 }
 
 test "a row with no test number is refused" with scenarios {
-  rows: List<Text> = ["Oats-7,1,1,100,90\n", "Oats-7,,2,100,90\n"]
-  expect_with_lab_tables(rows, "--between between", refusal("trays: line 3: test is blank"))
-}
-
-// Returns a trays file with no test column, from each lot's name, tray size and counts.
-fn trays_file(lots: [(Str, Int, List<Int>)]) -> Text {
-  var text = "lot,tray,sown,sprouted\n"
-  for (name, sown, counts) in lots {
-    for at, sprouted in counts { text.add("{name},{at + 1},{sown},{sprouted}\n") }
-  }
-
-  text
+  trays = Format.tests.header + "Oats-7,1,1,100,90\nOats-7,,2,100,90\n"
+  expect germcheck("trays --table table --between between", trays)
+    == refusal("trays: line 3: test is blank")
 }
 
 test "--whole prints whole percents, and without it they have two decimals" with scenarios {
   trays = trays_file([
-    ("Wheat-12", 100, [91, 94, 92, 93]),
-    ("Oats-7", 100, [96, 79, 88, 88]),
-    ("Barley-5", 100, [82, 80, 83, 80]),
+    Sowing { lot: "Wheat-12", sprouted: [91, 94, 92, 93] },
+    Sowing { lot: "Oats-7", sprouted: [96, 79, 88, 88] },
+    Sowing { lot: "Barley-5", sprouted: [82, 80, 83, 80] },
   ])
   whole = """
     Germination in whole percents, with exact two-sided 95% confidence bounds
@@ -423,21 +399,18 @@ test "--whole prints whole percents, and without it they have two decimals" with
     3 lots: 2 within tolerance, 1 to retest, 0 not covered by the table
 
     """
-  with_tool(() => {
-    write_file("trays", trays)
-    write_file("table", sample_table)
-    expect run_command("trays --table table --whole")
-      == CommandResult { exit_code: 1, stdout: whole }
-    expect run_command("trays --table table") == CommandResult { exit_code: 1, stdout: usual }
-  })
+  expect germcheck("trays --table table --whole", trays, sample_table)
+    == CommandResult { exit_code: 1, stdout: whole }
+  expect germcheck("trays --table table", trays, sample_table)
+    == CommandResult { exit_code: 1, stdout: usual }
 }
 
 test "whole percents are right when all, none or nearly so sprout" with scenarios {
   trays = trays_file([
-    ("Rye-3", 100, [100, 100, 100, 100]),
-    ("Flax-9", 100, [0, 0, 0, 0]),
-    ("Kale-2", 100, [100, 99, 100, 99]),
-    ("Sedge-1", 100, [0, 1, 0, 1]),
+    Sowing { lot: "Rye-3", sprouted: [100, 100, 100, 100] },
+    Sowing { lot: "Flax-9", sprouted: [0, 0, 0, 0] },
+    Sowing { lot: "Kale-2", sprouted: [100, 99, 100, 99] },
+    Sowing { lot: "Sedge-1", sprouted: [0, 1, 0, 1] },
   ])
   stdout = """
     Germination in whole percents, with exact two-sided 95% confidence bounds
@@ -451,15 +424,11 @@ test "whole percents are right when all, none or nearly so sprout" with scenario
     4 lots: 4 within tolerance, 0 to retest, 0 not covered by the table
 
     """
-  with_tool(() => {
-    write_file("trays", trays)
-    write_file("table", sample_table)
-    expect run_command("--whole trays --table table") == CommandResult { stdout }
-  })
+  expect germcheck("--whole trays --table table", trays, sample_table) == CommandResult { stdout }
 }
 
 test "a whole rate goes by the counts, and the level keeps its decimals" with scenarios {
-  trays = trays_file([("Pea-4", 119, [106, 107])])
+  trays = trays_file([Sowing { lot: "Pea-4", sprouted: [106, 107], sown: [119, 119] }])
   stdout = """
     Germination in whole percents, with exact two-sided 92.5% confidence bounds
 
@@ -469,16 +438,15 @@ test "a whole rate goes by the counts, and the level keeps its decimals" with sc
     1 lot: 0 within tolerance, 0 to retest, 1 not covered by the table
 
     """
-  with_tool(() => {
-    write_file("trays", trays)
-    write_file("table", sample_table)
-    expect run_command("trays --table table -c 92.5 --whole")
-      == CommandResult { exit_code: 1, stdout }
-  })
+  expect germcheck("trays --table table -c 92.5 --whole", trays, sample_table)
+    == CommandResult { exit_code: 1, stdout }
 }
 
 test "Gap and Allowed keep their decimals with --whole" with scenarios {
-  trays = trays_file([("Bean-1", 30, [26, 26, 22, 26]), ("Bean-2", 30, [27, 24, 22, 27])])
+  trays = trays_file([
+    Sowing { lot: "Bean-1", sprouted: [26, 26, 22, 26], sown: [30, 30, 30, 30] },
+    Sowing { lot: "Bean-2", sprouted: [27, 24, 22, 27], sown: [30, 30, 30, 30] },
+  ])
   stdout = """
     Germination in whole percents, with exact two-sided 95% confidence bounds
 
@@ -489,20 +457,16 @@ test "Gap and Allowed keep their decimals with --whole" with scenarios {
     2 lots: 1 within tolerance, 1 to retest, 0 not covered by the table
 
     """
-  with_tool(() => {
-    write_file("trays", trays)
-    write_file("table", "trays,seeds_per_tray,rate_from,rate_to,max_gap\n4,30,80,100,16.6\n")
-    expect run_command("trays --table table --whole") == CommandResult { exit_code: 1, stdout }
-  })
+  expect germcheck("trays --table table --whole", trays) == CommandResult { exit_code: 1, stdout }
 }
 
 test "every row of a retested lot has whole percents" with scenarios {
-  tests = [
-    test_rows("Wheat-12", 1, [90, 88, 90, 91]),
-    test_rows("Barley-5", 1, [90, 72, 82, 81]),
-    test_rows("Barley-5", 2, [99, 97, 99, 100]),
-    test_rows("Barley-5", 3, [100, 98, 100, 100]),
-  ]
+  trays = trays_file([
+    Sowing { lot: "Wheat-12", test: 1, sprouted: [90, 88, 90, 91] },
+    Sowing { lot: "Barley-5", test: 1, sprouted: [90, 72, 82, 81] },
+    Sowing { lot: "Barley-5", test: 2, sprouted: [99, 97, 99, 100] },
+    Sowing { lot: "Barley-5", test: 3, sprouted: [100, 98, 100, 100] },
+  ])
   stdout = """
     Germination in whole percents, with exact two-sided 95% confidence bounds
 
@@ -516,12 +480,12 @@ test "every row of a retested lot has whole percents" with scenarios {
     2 lots: 2 within tolerance, 0 to retest, 0 not covered by the table
 
     """
-  with_tool(() => {
-    write_file("trays", "lot,test,tray,sown,sprouted\n" + tests.join(""))
-    write_file("table", sample_table)
-    write_file("between", sample_between)
-    expect run_command("trays --table table --between between --whole") == CommandResult { stdout }
-  })
+  expect germcheck(
+    "trays --table table --between between --whole",
+    trays,
+    sample_table,
+    sample_between,
+  ) == CommandResult { stdout }
 }
 
 test "the samples give the whole percents that the README shows" with scenarios {
@@ -538,34 +502,13 @@ test "the samples give the whole percents that the README shows" with scenarios 
     5 lots: 3 within tolerance, 1 to retest, 1 not covered by the table
 
     """
-  with_tool(() => {
-    write_file("table", sample_table)
-    write_file("trays", sample_trays)
-    expect run_command("trays -t table --whole") == CommandResult { exit_code: 1, stdout }
-  })
+  expect germcheck("trays -t table --whole", sample_trays, sample_table)
+    == CommandResult { exit_code: 1, stdout }
 }
 
 test "--whole takes no value" with scenarios {
-  with_tool(() => {
-    run = run_command("trays -t table --whole={each("yes", "1", "false")}")
-    expect run.exit_code == 2 and run.stdout == "" and run.stderr.contains("--whole")
-  })
-}
-
-const gaps_text = """
-  trays,seeds_per_tray,rate_from,rate_to,max_gap
-  2,100,0,100,10
-  4,100,0,100,11
-  8,100,0,100,20
-
-  """
-
-// Runs the tool on these trays, with tables that allow one gap at every rate.
-fn run_on(trays: Str, options: Str = "", table_rows: Str = gaps_text) -> CommandResult {
-  write_file("trays", trays)
-  write_file("table", table_rows)
-  write_file("between", "tests,seeds_per_test,rate_from,rate_to,max_gap\n2,400,0,100,5\n")
-  run_command("trays --table table {options}")
+  run = germcheck("trays -t table --whole={each("yes", "1", "false")}", trays_file([passing_lot()]))
+  expect run.exit_code == 2 and run.stdout == "" and run.stderr.contains("--whole")
 }
 
 // The second test's trays disagree, though all eight together would agree.
@@ -587,12 +530,10 @@ fn no_test_column() -> CommandResult {
 }
 
 test "a retest under another heading isn't merged into the first test" with scenarios {
-  with_tool(() => {
-    expect run_on("lot,Test No,tray,sown,sprouted\n{retested_rows}", "--between between")
-      == no_test_column()
-    run = run_on("lot,test,tray,sown,sprouted\n{retested_rows}", "--between between")
-    expect run.exit_code == 1 and run.stdout.contains("RETEST: the trays of test 2 disagree")
-  })
+  arguments = "trays -t table --between between"
+  expect germcheck(arguments, "lot,Test No,tray,sown,sprouted\n{retested_rows}") == no_test_column()
+  run = germcheck(arguments, Format.tests.header + retested_rows)
+  expect run.exit_code == 1 and run.stdout.contains("RETEST: the trays of test 2 disagree")
 }
 
 // A retest often uses its trays' names again, and "already on line 2" would hide the real mistake.
@@ -600,56 +541,48 @@ test "--between without a test column is refused at the header, whatever the row
     with scenarios {
   heading = each("Test No", "tests", "test_number", "species")
   rows = each("A,1,1,100,90\nA,1,2,100,91\n", "A,1,1,100,90\nA,2,1,100,91\n", "")
-  with_tool(() => {
-    expect run_on("lot,{heading},tray,sown,sprouted\n{rows}", "--between between")
-      == no_test_column()
-  })
+  trays = "lot,{heading},tray,sown,sprouted\n{rows}"
+  expect germcheck("trays -t table --between between", trays) == no_test_column()
 }
 
 test "other columns are ignored, so they tell neither lots nor tests apart" with scenarios {
-  with_tool(() => {
-    run = run_on("lot,species,Test No,tray,sown,sprouted\n7,oats,1,A,100,90\n7,rye,2,B,100,85\n")
-    expect run.exit_code == 0
-    expect run == run_on("lot,tray,sown,sprouted\n7,A,100,90\n7,B,100,85\n")
-  })
+  trays = "lot,species,Test No,tray,sown,sprouted\n7,oats,1,A,100,90\n7,rye,2,B,100,85\n"
+  run = germcheck("trays -t table", trays)
+  expect run.exit_code == 0
+  expect run == germcheck("trays -t table", Format.trays.header + "7,A,100,90\n7,B,100,85\n")
 }
 
 test "a row of means doesn't count as a fourth tray" with scenarios {
-  trays = "lot,tray,sown,sprouted\nA,1,100,90\nA,2,100,80\nA,3,100,91\n"
-  with_tool(() => {
-    expect run_on(trays).stdout.contains("NOT COVERED: no row for 3 x 100 seeds")
-    expect run_on(trays + "A,Mean,100,87\n")
-      == refusal(`trays: line 5: "Mean" names a summary and not a tray, so remove this row`)
-  })
+  trays = trays_file([Sowing { lot: "A", sprouted: [90, 80, 91] }])
+  expect germcheck("trays -t table", trays).stdout.contains("NOT COVERED: no row for 3 x 100 seeds")
+  expect germcheck("trays -t table", trays + "A,Mean,100,87\n")
+    == refusal(`trays: line 5: "Mean" names a summary and not a tray, so remove this row`)
 }
 
 // Under one name, these four trays would need a retest. Each pair alone would pass.
 fn expect_no_second_lot(first: Str, second: Str) {
   rows = "{first},1,100,99\n{first},2,100,98\n{second},3,100,80\n{second},4,100,81\n"
   hint = "case, spaces, dashes and hidden characters count"
-  expect run_on("lot,tray,sown,sprouted\n{rows}")
+  expect germcheck("trays -t table", Format.trays.header + rows)
     == refusal("trays: line 4: lot \"{second}\" is written \"{first}\" above ({hint})")
 }
 
 test "Turkish capitals don't split a lot" with scenarios {
   (first, second) = each(("Mısır-1", "MISIR-1"), ("Fiğ-1", "FİĞ-1"), ("Kır", "Kir"))
-  with_tool(() => expect_no_second_lot(first, second))
+  expect_no_second_lot(first, second)
 }
 
 test "Turkish capitals don't make a tray count twice" with scenarios {
   (first, second) = each(("Sıra 1", "SIRA 1"), ("Fiğ 1", "FİĞ 1"))
-  with_tool(() => {
-    expect run_on("lot,tray,sown,sprouted\nA,{first},100,90\nA,{second},100,90\n")
-      == refusal("trays: line 3: tray \"{second}\" of lot \"A\" is already on line 2")
-  })
+  trays = Format.trays.header + "A,{first},100,90\nA,{second},100,90\n"
+  expect germcheck("trays -t table", trays)
+    == refusal("trays: line 3: tray \"{second}\" of lot \"A\" is already on line 2")
 }
 
 test "a change of keyboard doesn't split a lot" with scenarios {
   other = each("Ｂ－７", "B\u{30fc}7", "B\u{2043}7", "B\u{2d7}7")
-  with_tool(() => {
-    expect_no_second_lot(other, "B-7")
-    expect_no_second_lot("B-7", other)
-  })
+  expect_no_second_lot(other, "B-7")
+  expect_no_second_lot("B-7", other)
 }
 
 test "names are printed as they were written, and only a tray's whole name is a summary"
@@ -672,18 +605,15 @@ test "names are printed as they were written, and only a tray's whole name is a 
     2 lots: 2 within tolerance, 0 to retest, 0 not covered by the table
 
     """
-  with_tool(() => {
-    expect run_on(trays, each("--between between", "")) == CommandResult { stdout }
-    expect run_on(trays.replace("Total", "Ｂー７")).stdout.contains("\nＢー７ ")
-  })
+  options = each("--between between", "")
+  expect germcheck("trays -t table {options}", trays) == CommandResult { stdout }
+  expect germcheck("trays -t table", trays.replace("Total", "Ｂー７")).stdout.contains("\nＢー７ ")
 }
 
 test "ditto marks can't hide a tray behind a line that ends in a CR alone" with scenarios {
   ending = each("\n", "\r")
   rows = "A,1,100,90,dry\nA,2,100,91,\"{ending}A,3,100,60,\"\nA,4,100,92,\n"
   message = "a quoted cell may hide rows, so look for a stray quote or join its lines"
-  with_tool(() => {
-    expect run_on("lot,tray,sown,sprouted,note\n{rows}", "", gaps_text + "3,100,0,100,10\n")
-      == refusal("trays: line 3: {message}")
-  })
+  expect germcheck("trays -t table", "lot,tray,sown,sprouted,note\n{rows}")
+    == refusal("trays: line 3: {message}")
 }

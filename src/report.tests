@@ -1,21 +1,11 @@
 import ./lots { Count, Group }
-import ./helpers { group_of, lot_of, lot_with }
-import ./tolerance { Row, Table }
-
-fn lenient_tables() -> Tables {
-  var tolerances = Table()
-  tolerances.add(Row { replicates: 2, seeds_each: 5, rate_from: 0, rate_to: 90, max_gap: 20 })
-
-  var between = Table()
-  between.add(Row { replicates: 2, seeds_each: 10, rate_from: 0, rate_to: 60, max_gap: 10 })
-  Tables { trays: tolerances, tests: between }
-}
+import ./helpers { group_of, lab_tables, lot_of, lot_with }
 
 test "each lot has a line, and the verdicts are counted" {
   trays = Group([Count { sown: 5, sprouted: 0 }, Count { sown: 4, sprouted: 0 }])
   uneven = lot_with([trays])
   tested = [lot_of(5, [2, 3]), lot_of(5, [1, 4]), lot_of(5, [5, 5]), uneven]
-  expect Report(tested, false, lenient_tables(), 95).text(:two_decimals) == """
+  expect Report(tested, false, lab_tables(), 95).text(:two_decimals) == """
     Germination in percent, with exact two-sided 95% confidence bounds
 
     Lot  Trays  Sown  Sprouted    Rate  Lower   Upper    Gap  Allowed  Verdict
@@ -31,14 +21,14 @@ test "each lot has a line, and the verdicts are counted" {
 
 test "one lot that doesn't pass is enough to spoil a run" {
   good = lot_of(5, [2, 3])
-  expect Report([good, good], false, lenient_tables(), 95).all_pass()
-  expect not Report([good, lot_of(5, [1, 4])], false, lenient_tables(), 95).all_pass()
-  expect not Report([lot_of(5, [3]), good], false, lenient_tables(), 95).all_pass()
+  expect Report([good, good], false, lab_tables(), 95).all_pass()
+  expect not Report([good, lot_of(5, [1, 4])], false, lab_tables(), 95).all_pass()
+  expect not Report([lot_of(5, [3]), good], false, lab_tables(), 95).all_pass()
 }
 
 test "a retested lot has a row for each test and one for its result, and counts once" {
   retested = lot_with([group_of(5, [1, 4]), group_of(5, [2, 3])])
-  report = Report([retested, lot_of(5, [2, 3])], true, lenient_tables(), 95)
+  report = Report([retested, lot_of(5, [2, 3])], true, lab_tables(), 95)
   expect report.all_pass()
   expect report.text(:two_decimals) == """
     Germination in percent, with exact two-sided 95% confidence bounds
@@ -62,20 +52,20 @@ test "a result that isn't a pass says why, and spoils the run" {
     ([1, 1], [2, 3], "30.00    10.00  RETEST: the tests disagree"),
   )
   lot = lot_with([group_of(5, first), group_of(5, second)])
-  report = Report([lot], true, lenient_tables(), 95)
+  report = Report([lot], true, lab_tables(), 95)
   expect report.text(:two_decimals).lines()[5].ends_with(words) and not report.all_pass()
 }
 
 test "a lot's name can't forge a line or hide its verdict" {
   lot = Lot { ..lot_of(5, [5]), name: "A  pass\n\u{1b}[8m" }
-  text = Report([lot], false, lenient_tables(), 99.5).text(:two_decimals)
+  text = Report([lot], false, lab_tables(), 99.5).text(:two_decimals)
   expect text.lines().size == 6
   expect not text.contains("\u{1b}")
   expect text.contains(" 99.5% ")
 }
 
 fn whole_percents_of(sown: Int, sprouted: Int, level: Level) -> Text {
-  report = Report([lot_of(sown, [sprouted])], false, lenient_tables(), level)
+  report = Report([lot_of(sown, [sprouted])], false, lab_tables(), level)
   report.rows(:whole)[1][4..7].join(" ")
 }
 
