@@ -53,6 +53,12 @@ pub fn lab_tables() -> Tables {
   Tables { trays: inputs.parse_table(lab_table_text, :trays), tests: between_table() }
 }
 
+// The files that README.md's examples use.
+pub const sample_table: [u8] = embed "../samples/table.csv"
+pub const sample_between: [u8] = embed "../samples/between.csv"
+pub const sample_retests: [u8] = embed "../samples/retests.csv"
+pub const sample_trays: [u8] = embed "../samples/trays.csv"
+
 // The kinds of file, of which the first two are the trays file without and with a test column.
 pub table Format | header: Str {
   trays          | "lot,tray,sown,sprouted\n"
@@ -68,6 +74,9 @@ pub data Sowing {
   sprouted: List<Int>,
   sown: List<Int> = [100, 100, 100, 100],
 }
+
+// It passes by the lab's table, with a gap that equals the allowance.
+pub fn passing_lot() -> Sowing { Sowing { lot: "A", sprouted: [2, 3], sown: [5, 5] } }
 
 // Returns a well-formed trays file, which has a test column if the sowings have numbers. A test
 // that's about the text of a file writes that out instead.
