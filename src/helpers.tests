@@ -39,6 +39,7 @@ pub const lab_table_text = """
 pub const lab_between_text = """
   tests,seeds_per_test,rate_from,rate_to,max_gap
   2,10,0,60,10
+  2,200,0,100,5
   2,400,90,100,4
   2,400,80,89,5
   3,400,90,100,4.5

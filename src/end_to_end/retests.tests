@@ -1,6 +1,6 @@
 // The result that a retested lot gets, and how its rows are printed.
 import server/scenarios { CommandResult }
-import ../helpers { Sowing, trays_file }
+import ../helpers { Format, Sowing, trays_file }
 import ../main { germcheck }
 
 test "retests that agree pass, whatever the order of their rows" with scenarios {
@@ -111,6 +111,38 @@ test "the largest set that agrees is reported, and then the one with the highest
 
     """
   expect germcheck("trays --table table --between between -c 99", trays) == CommandResult { stdout }
+}
+
+test "nine tests can come down to the first and the last" with scenarios {
+  counts = [90, 10, 20, 30, 40, 50, 60, 70, 88]
+  trays = trays_file(List.filled_by(9, at => Sowing {
+    lot: "Nine",
+    test: at + 1,
+    sprouted: [counts[at], counts[at]],
+  }))
+
+  var between = copy Format.between.header
+  for tests in 2..=9 { between.add("{tests},200,0,100,5\n") }
+  stdout = """
+    Germination in percent, with exact two-sided 95% confidence bounds
+
+    Lot   Test  Trays  Sown  Sprouted   Rate  Lower  Upper   Gap  Allowed  Verdict
+    Nine     1      2   200       180  90.00  84.97  93.79  0.00    10.00  (trays agree)
+    Nine     2      2   200        20  10.00   6.21  15.03  0.00    10.00  (trays agree)
+    Nine     3      2   200        40  20.00  14.68  26.23  0.00    10.00  (trays agree)
+    Nine     4      2   200        60  30.00  23.73  36.87  0.00    10.00  (trays agree)
+    Nine     5      2   200        80  40.00  33.15  47.15  0.00    10.00  (trays agree)
+    Nine     6      2   200       100  50.00  42.86  57.14  0.00    10.00  (trays agree)
+    Nine     7      2   200       120  60.00  52.85  66.85  0.00    10.00  (trays agree)
+    Nine     8      2   200       140  70.00  63.13  76.27  0.00    10.00  (trays agree)
+    Nine     9      2   200       176  88.00  82.67  92.16  0.00    10.00  (trays agree)
+    Nine   1+9      4   400       356  89.00  85.51  91.90  2.00     5.00  pass
+
+    1 lot: 1 within tolerance, 0 to retest, 0 not covered by the table
+
+    """
+  expect germcheck("trays -t table --between between", trays, between: between)
+    == CommandResult { stdout }
 }
 
 test "a tie goes to the later tests, and a lot in which all sprout has its bounds" with scenarios {

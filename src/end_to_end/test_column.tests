@@ -57,6 +57,31 @@ test "--between without a test column is refused at the header, whatever the row
   expect germcheck("trays -t table --between between", trays) == no_test_column()
 }
 
+test "the missing test column is reported before a row that's wrong or cut short" with scenarios {
+  trays = Format.trays.header + "A,1,100,101\nA,2,100\n"
+  expect germcheck("trays -t table --between between", trays) == no_test_column()
+}
+
+test "a heading typed at full width is the test column" with scenarios {
+  trays = trays_file([
+    Sowing { lot: "A", test: 1, sprouted: [80, 95] },
+    Sowing { lot: "A", test: 2, sprouted: [90, 91] },
+  ])
+  stdout = """
+    Germination in percent, with exact two-sided 95% confidence bounds
+
+    Lot  Test  Trays  Sown  Sprouted   Rate  Lower  Upper    Gap  Allowed  Verdict
+    A       1      2   200       175  87.50  82.10  91.75  15.00    10.00  (trays disagree)
+    A       2      2   200       181  90.50  85.56  94.19   1.00    10.00  (trays agree)
+    A     1+2      4   400       356  89.00  85.51  91.90   3.00     5.00  pass
+
+    1 lot: 1 within tolerance, 0 to retest, 0 not covered by the table
+
+    """
+  expect germcheck("trays -t table --between between", trays.replace("test", "ｔｅｓｔ"))
+    == CommandResult { stdout }
+}
+
 test "a row with no test number is refused" with scenarios {
   trays = Format.tests.header + "Oats-7,1,1,100,90\nOats-7,,2,100,90\n"
   expect germcheck("trays --table table --between between", trays)
