@@ -13,7 +13,7 @@ import ./lots { Count, Seeds }
 import ./percent
 
 // One side of the odds that a seed sprouts.
-pub type Weight = Int where 1 <= it <= percent.whole
+pub type Weight = Int where 1 <= it <= percent.max_units
 
 // The probability `parts / out_of`.
 pub data Chance { parts: Size, out_of: Size } where parts <= out_of

@@ -48,14 +48,14 @@ fn lower_bound(count: Count, level: Level) -> Percent {
   risk = Chance { parts: certainty - level.units, out_of: 2 * certainty }
 
   // At 0% no seed can sprout, and at 100% they all must, so neither end needs a test.
-  proof distribution.sure_outcomes(count.sown, count.sprouted, percent.whole)
-  var safe = 0, unsafe = percent.whole
+  proof distribution.sure_outcomes(count.sown, count.sprouted, percent.max_units)
+  var safe = 0, unsafe = percent.max_units
   while unsafe - safe > 1 {
     // The exact bound stays at or above `safe`, and below `unsafe`.
     invariant is_too_low(safe, count, level) and not is_too_low(unsafe, count, level)
 
     middle = (safe + unsafe) / 2
-    if binomial.tail_is_within(count, middle, percent.whole - middle, risk) {
+    if binomial.tail_is_within(count, middle, percent.max_units - middle, risk) {
       safe = middle
     } else {
       unsafe = middle

@@ -1,10 +1,10 @@
 // Compares a lot's tests with each other, and chooses the set of them to report.
-import ./lots { Count, Group, Lot, Seeds, Test, TestNumber }
+import ./lots { Count, Group, Lot, Seeds, Test, TestNumber, max_tests }
 import ./tolerance { Table, Verdict }
 
 // Test n is in a set if bit n - 1 is. So of two sets, the one with the later tests, comparing from
 // the latest back, is the larger number.
-pub type TestSet = Int where 1 <= it < 512
+pub type TestSet = Int where 1 <= it < (1 << max_tests)
 
 // A set of tests, and what the table for comparing tests says about it.
 pub data Trial { set: TestSet, verdict: Verdict }
@@ -22,7 +22,7 @@ pub fn all_tests(lot: Lot) -> TestSet {
 // Of two sets, the one with the latest test that they don't share is the larger.
 pub proof fn later_is_larger(a: TestSet, b: TestSet, number: TestNumber) {
   require is_in(number, a), not is_in(number, b)
-  require every later in number + 1..=9 { is_in(later, a) == is_in(later, b) }
+  require every later in number + 1..=max_tests { is_in(later, a) == is_in(later, b) }
   claim a > b
 }
 
@@ -41,7 +41,7 @@ pub spec fn is_candidate(set: TestSet, lot: Lot) -> Bool {
 
 // Whether a row covers every candidate of more than `size` tests, and none of them agrees.
 pub spec fn all_disagree_above(size: Int, lot: Lot, between: Table) -> Bool {
-  every set in 1..512 {
+  every set: TestSet {
     if is_candidate(set, lot) and totals_in(set, lot).size > size {
       between.demands_retest(totals_in(set, lot))
     }
@@ -53,7 +53,7 @@ pub spec fn all_disagree_above(size: Int, lot: Lot, between: Table) -> Bool {
 pub spec fn Trial.is_decisive(self, lot: Lot, between: Table) -> Bool {
   totals = totals_in(@set, lot)
   sprouted = totals.sum(total => total.sprouted)
-  is_candidate(@set, lot) and between.gives(@verdict, totals) and every set in 1..512 {
+  is_candidate(@set, lot) and between.gives(@verdict, totals) and every set: TestSet {
     rival = totals_in(set, lot)
     rival_sprouted = rival.sum(total => total.sprouted)
     if is_candidate(set, lot) and rival.size == totals.size {
@@ -89,11 +89,11 @@ pub fn compare(lot: Lot, between: Table) -> Trial {
   }
 
   // The first set has every test, so no row covers it if the tests differ in size.
-  spec whole = totals_in(all_tests(lot), lot)
-  prove whole.size == lot.tests.size and is_candidate(all_tests(lot), lot)
-  prove every at, test in lot.tests { whole[at] == test.trays.total }
+  spec all_totals = totals_in(all_tests(lot), lot)
+  prove all_totals.size == lot.tests.size and is_candidate(all_tests(lot), lot)
+  prove every at, test in lot.tests { all_totals[at] == test.trays.total }
   prove if lot.tests.any(test => test.trays.total.sown != lot.tests[0].trays.total.sown) {
-    not between.has_row_for(whole)
+    not between.has_row_for(all_totals)
   }
 
   for size in reverse 2..lot.tests.size + 1 {
@@ -113,7 +113,7 @@ fn decide_at(size: Size, lot: Lot, between: Table) -> Trial? {
   }
 
   claim if result is none {
-    every set in 1..512 {
+    every set: TestSet {
       if is_candidate(set, lot) and totals_in(set, lot).size == size {
         between.demands_retest(totals_in(set, lot))
       }
@@ -142,7 +142,7 @@ fn try_all(size: Size, lot: Lot, between: Table) -> List<Entry> {
       and entry.sprouted == totals.sum(total => total.sprouted)
   }
 
-  claim every set in 1..512 {
+  claim every set: TestSet {
     if is_candidate(set, lot) and totals_in(set, lot).size == size {
       result.any(entry => entry.trial.set == set)
     }

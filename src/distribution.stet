@@ -96,25 +96,25 @@ pub proof fn geometric_bound(n: Int, k: Int, hit: Int, miss: Int) {
 }
 
 // Seeds that are likelier to sprout make a high count likelier.
-pub proof fn tail_grows_with_rate(n: Int, k: Int, low: Int, high: Int, whole: Int) {
-  require n >= 0, 0 <= low <= high <= whole
-  claim at_least(n, k, low, whole - low) <= at_least(n, k, high, whole - high)
+pub proof fn tail_grows_with_rate(n: Int, k: Int, low: Int, high: Int, total: Int) {
+  require n >= 0, 0 <= low <= high <= total
+  claim at_least(n, k, low, total - low) <= at_least(n, k, high, total - high)
 
   if n > 0 {
-    tail_grows_with_rate(n - 1, k - 1, low, high, whole)
-    tail_grows_with_rate(n - 1, k, low, high, whole)
-    tail_splits(n - 1, k - 1, low, whole - low)
+    tail_grows_with_rate(n - 1, k - 1, low, high, total)
+    tail_grows_with_rate(n - 1, k, low, high, total)
+    tail_splits(n - 1, k - 1, low, total - low)
   }
 }
 
 // Seeds that can't sprout never do, and seeds that can't fail all sprout.
-pub proof fn sure_outcomes(n: Int, k: Int, whole: Int) {
+pub proof fn sure_outcomes(n: Int, k: Int, total: Int) {
   require n >= 0
-  claim if k > 0 { at_least(n, k, 0, whole) == 0 }
-  claim if k <= n { at_least(n, k, whole, 0) == whole.power(n) }
+  claim if k > 0 { at_least(n, k, 0, total) == 0 }
+  claim if k <= n { at_least(n, k, total, 0) == total.power(n) }
 
   if n > 0 {
-    sure_outcomes(n - 1, k - 1, whole)
-    sure_outcomes(n - 1, k, whole)
+    sure_outcomes(n - 1, k - 1, total)
+    sure_outcomes(n - 1, k, total)
   }
 }

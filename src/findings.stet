@@ -1,6 +1,6 @@
 // What's found about a lot: a line for each of its tests, and one for its result.
 import ./bounds { Bounds, Level }
-import ./comparing { is_in, tests_in }
+import ./comparing { TestSet, is_in, tests_in }
 import ./lots { Count, Group, Lot, Test, TestNumber }
 import ./retests { Outcome, Tables }
 import ./tolerance { Comparison, Verdict }
@@ -114,7 +114,7 @@ pub fn Finding.new(lot: Lot, tables: Tables, level: Level) -> Finding {
   // Only the result can pass, and a retested lot's only if the tests that it lists allow that.
   claim every line in result.test_lines { line.remark.standing() is none }
   claim if lot.tests.size > 1 and result.standing() == :pass {
-    any set in 1..512 {
+    any set: TestSet {
       retests.may_pass(lot, set, tables)
         and result.result_line.is_about(lot, tests_in(set, lot), level)
     }

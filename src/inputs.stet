@@ -6,6 +6,9 @@ import ./percent
 import ./sheet { Column, Mistake, Need, Record }
 import ./tolerance { Row, Table }
 
+// Each replicate has a seed, so no lot can have more of them than this.
+const max_replicates = max_seeds
+
 // What a spreadsheet calls the row that sums up the trays above it.
 const summary_names: List<Text> = ["mean", "average", "avg", "total", "sum"]
 
@@ -142,7 +145,7 @@ pub fn parse_table(text: Str, compared: Compared) -> Table {
 fn parse_row(record: Record, compared: Compared) -> Row {
   claim if succeeds { is_row_in(result, record, compared) }
 
-  replicates = record.whole_number(compared.number_column, 1, max_seeds)
+  replicates = record.whole_number(compared.number_column, 1, max_replicates)
   seeds_each = record.whole_number(compared.size_column, 1, max_seeds)
   rate_from = record.whole_number("rate_from", 0, 100)
   rate_to = record.whole_number("rate_to", rate_from, 100)

@@ -1,7 +1,7 @@
 // A lot of seed, its tests, and the trays that were sown for each.
 import ./percent { Percent, WholePercent }
 
-// This is no rule of the lab's. It keeps a count times `percent.whole` inside an Int.
+// This is no rule of the lab's. It keeps a count times `percent.max_units` inside an Int.
 pub const max_seeds = 100_000_000_000_000
 
 pub type Seeds = Int where 0 <= it <= max_seeds

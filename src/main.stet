@@ -42,28 +42,30 @@ fn load<T: Owned>(file: cli.File, parse: fn(Str) -> T fails Mistake) -> T {
 
 // Whether `between` is the table in the file that `options` names for comparing tests. If it names
 // none, no lot may need one.
-spec fn is_between_for(between: Table, options: Options, tested: [Lot]) -> Bool {
+spec fn is_between_for(between: Table, options: Options, lots: [Lot]) -> Bool {
   if options.between is some(file) {
     any io.read_text(path, _) returned text {
       path == file.path() and inputs.parse_table(text, :tests) returns parsed and parsed == between
     }
   } else {
-    tested.all(lot => lot.tests.size == 1)
+    lots.all(lot => lot.tests.size == 1)
   }
 }
 
-// Whether `findings` is the report on the files that `options` names, at its level.
-spec fn is_report_for(findings: Report, options: Options) -> Bool {
+// Whether `report` is the report on the files that `options` names, at its level.
+spec fn is_report_for(report: Report, options: Options) -> Bool {
   any io.read_text(trays_path, _) returned trays_text {
     any io.read_text(table_path, _) returned table_text {
       trays_path == options.trays.path()
         and table_path == options.tolerances.path()
-        and inputs.parse_lots(trays_text, options.between is not none) returns tested
+        and inputs.parse_lots(trays_text, options.between is not none) returns trays_file
         and inputs.parse_table(table_text, :trays) returns tolerances
         and any tables: Tables {
           tables.trays == tolerances
-            and is_between_for(tables.tests, options, tested.lots)
-            and findings.is_about(tested.lots, tested.has_test_column, tables, options.confidence)
+            and is_between_for(tables.tests, options, trays_file.lots)
+            and report.is_about(
+              trays_file.lots, trays_file.has_test_column, tables, options.confidence,
+            )
         }
     }
   }
@@ -74,15 +76,16 @@ fn assess(options: Options) -> Report {
 
   // Whoever asks for tests to be compared never gets a report on trays that have no test numbers.
   claim if succeeds and options.between is not none {
-    any inputs.parse_lots returned parsed { parsed.has_test_column }
+    any inputs.parse_lots returned trays_file { trays_file.has_test_column }
   }
 
   claim if fails {
     io.read_text failed
       or inputs.parse_table failed
       or inputs.parse_lots failed
-      or (options.between is none
-        and any inputs.parse_lots returned parsed { parsed.lots.any(lot => lot.tests.size > 1) })
+      or (options.between is none and any inputs.parse_lots returned trays_file {
+        trays_file.lots.any(lot => lot.tests.size > 1)
+      })
   }
 
   tolerances = load(options.tolerances, text => inputs.parse_table(text, :trays))
@@ -92,23 +95,24 @@ fn assess(options: Options) -> Report {
     Table()
   }
 
-  tested = load(options.trays, text => inputs.parse_lots(text, options.between is not none))
-  if options.between is none and tested.lots.first_where(lot => lot.tests.size > 1) is some(lot) {
+  trays_file = load(options.trays, text => inputs.parse_lots(text, options.between is not none))
+  if options.between is none
+      and trays_file.lots.first_where(lot => lot.tests.size > 1) is some(lot) {
     fail BadInput { message: "--between is needed, to compare the tests of lot \"{lot.name}\"" }
   }
 
   tables = Tables { trays: tolerances, tests: between }
-  Report(tested.lots, tested.has_test_column, tables, options.confidence)
+  Report(trays_file.lots, trays_file.has_test_column, tables, options.confidence)
 }
 
 // Prints the report, and returns the exit code.
 fn run(options: Options) -> u8 {
   // 0 and 1 come only after the whole report, and 0 just when every lot in it passes.
   claim if result <= 1 {
-    any assess(asked) returned findings {
+    any assess(asked) returned report {
       asked == options
-        and io.printed() == findings.text(if options.whole { :whole } else { :two_decimals })
-        and (result == 0) == findings.all_pass()
+        and io.printed() == report.text(if options.whole { :whole_percents } else { :two_decimals })
+        and (result == 0) == report.all_pass()
     }
   }
 
@@ -119,16 +123,16 @@ fn run(options: Options) -> u8 {
   claim if result == 2 { io.printed() == "" }
   claim (result == 3) == io.write_stdout failed
 
-  findings = assess(options) catch e {
+  report = assess(options) catch e {
     return io.report(2, "germcheck: {system.unquoted_line(e.message)}")
   }
 
-  precision: Precision = if options.whole { :whole } else { :two_decimals }
-  io.write_stdout(findings.text(precision)) catch e {
+  precision: Precision = if options.whole { :whole_percents } else { :two_decimals }
+  io.write_stdout(report.text(precision)) catch e {
     return io.report(3, "germcheck: the report is incomplete: {e}")
   }
 
-  if findings.all_pass() { 0 } else { 1 }
+  if report.all_pass() { 0 } else { 1 }
 }
 
 fn main() -> u8 {

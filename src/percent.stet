@@ -5,24 +5,24 @@ pub type Hundredths = Decimal(2)
 pub type WholePercent = Int where 0 <= it <= 100
 
 // The number of units in 100%.
-pub const whole = 10_000
+pub const max_units = 10_000
 
 pub fn parse(text: Str) -> Percent? { Percent.of(try Hundredths.read(text)) }
 
 // Returns `part / total` to the nearest unit. A half goes up.
 pub fn nearest(part: Size, total: Size) -> Percent {
   require part <= total, total > 0
-  claim (2 * result.units - 1) * total <= 2 * part * whole < (2 * result.units + 1) * total
+  claim (2 * result.units - 1) * total <= 2 * part * max_units < (2 * result.units + 1) * total
 
-  Hundredths.units(Int((2 * i128(part) * whole + total) / (2 * total)))
+  Hundredths.units(Int((2 * i128(part) * max_units + total) / (2 * total)))
 }
 
 // Returns `part / total`, rounded up to a unit.
 pub fn rounded_up(part: Size, total: Size) -> Percent {
   require part <= total, total > 0
-  claim (result.units - 1) * total < part * whole <= result.units * total
+  claim (result.units - 1) * total < part * max_units <= result.units * total
 
-  Hundredths.units(Int((i128(part) * whole + total - 1) / total))
+  Hundredths.units(Int((i128(part) * max_units + total - 1) / total))
 }
 
 expect nearest(1, 3) == 33.33

@@ -10,7 +10,7 @@ import ./tolerance { Lookup, Uncovered, Verdict }
 pub type Report { level: Level, has_test_column: Bool, findings: List<Finding> }
 
 // How the rate and its bounds are printed. It has no part in what's found.
-pub type Precision = two_decimals | whole
+pub type Precision = two_decimals | whole_percents
 
 const later_headings: List<Text> = [
   "Trays", "Sown", "Sprouted", "Rate", "Lower", "Upper", "Gap", "Allowed", "Verdict",
@@ -20,15 +20,15 @@ const later_headings: List<Text> = [
 // verdicts, and their bounds at this level.
 pub spec fn Report.is_about(
   self,
-  tested: [Lot],
+  lots: [Lot],
   has_test_column: Bool,
   tables: Tables,
   level: Level,
 ) -> Bool {
   @level == level
     and @has_test_column == has_test_column
-    and @findings.size == tested.size
-    and every i, lot in tested { @findings[i].is_about(lot, tables, level) }
+    and @findings.size == lots.size
+    and every i, lot in lots { @findings[i].is_about(lot, tables, level) }
 }
 
 // The lines of these findings, in the order that they're printed.
@@ -36,12 +36,12 @@ spec fn lines_of(found: [Finding]) -> [Line] {
   found.flat_map(finding => finding.test_lines + [finding.result_line])
 }
 
-pub fn Report.new(tested: [Lot], has_test_column: Bool, tables: Tables, level: Level) -> Report {
-  claim result.is_about(tested, has_test_column, tables, level)
-  claim result.all_pass() == tested.all(lot => findings.passes(lot, tables))
+pub fn Report.new(lots: [Lot], has_test_column: Bool, tables: Tables, level: Level) -> Report {
+  claim result.is_about(lots, has_test_column, tables, level)
+  claim result.all_pass() == lots.all(lot => findings.passes(lot, tables))
 
   // The word that a technician reads in a lot's last row is the one that the tables give that lot.
-  claim every i, lot in tested {
+  claim every i, lot in lots {
     every precision: Precision {
       row = result.rows(precision)[lines_of(result.findings[..i + 1]).size]
       words = row[row.size - 1]
@@ -56,11 +56,11 @@ pub fn Report.new(tested: [Lot], has_test_column: Bool, tables: Tables, level: L
   }
 
   var found = List<Finding>()
-  for at, lot in tested {
+  for at, lot in lots {
     invariant found.size == at
-    invariant every i in 0..at { found[i].is_about(tested[i], tables, level) }
+    invariant every i in 0..at { found[i].is_about(lots[i], tables, level) }
     invariant every i in 0..at {
-      (found[i].standing() == :pass) == findings.passes(tested[i], tables)
+      (found[i].standing() == :pass) == findings.passes(lots[i], tables)
     }
 
     found.push(Finding(lot, tables, level))
@@ -122,7 +122,7 @@ spec fn shows_percents(
     :two_decimals => reads_as(rate, line.total.rate())
       and reads_as(lower, line.bounds.lower)
       and reads_as(upper, line.bounds.upper)
-    :whole => parsed_int(rate) is some(nearest)
+    :whole_percents => parsed_int(rate) is some(nearest)
       and (2 * nearest - 1) * sown <= 200 * sprouted < (2 * nearest + 1) * sown
       and parsed_int(lower) is some(low)
       and 100 * low <= line.bounds.lower.units < 100 * (low + 1)
@@ -150,7 +150,7 @@ pub fn Report.text(self, precision: Precision) -> Text {
   claim result.ends_with(@summary())
 
   level = @level.text().without_trailing_zeros()
-  unit = if precision == :whole { "whole percents" } else { "percent" }
+  unit = if precision == :whole_percents { "whole percents" } else { "percent" }
   "Germination in {unit}, with exact two-sided {level}% confidence bounds\n\n"
     + "{unicode.format_table(@rows(precision), @alignments())}\n{@summary()}"
 }
@@ -200,13 +200,13 @@ spec fn is_same_but_for_percents(a: [Text], b: [Text], has_test_column: Bool) ->
 
 // Whole percents change no heading, no row's place, and no cell but the rate and its bounds.
 pub proof fn only_percents_differ(report: Report) {
-  spec whole = report.rows(:whole)
+  spec rounded = report.rows(:whole_percents)
   spec usual = report.rows(:two_decimals)
-  claim whole.size == usual.size and whole[0] == usual[0]
+  claim rounded.size == usual.size and rounded[0] == usual[0]
   claim every i, line in lines_of(report.findings) {
-    is_same_but_for_percents(whole[i + 1], usual[i + 1], report.has_test_column)
+    is_same_but_for_percents(rounded[i + 1], usual[i + 1], report.has_test_column)
   } by {
-    prove whole[i + 1] == cells(line, report.has_test_column, :whole)
+    prove rounded[i + 1] == cells(line, report.has_test_column, :whole_percents)
   }
 }
 
@@ -262,7 +262,11 @@ fn percent_cells(line: Line, precision: Precision) -> List<Text> {
   Bounds { lower, upper } = line.bounds
   match precision {
     :two_decimals => [line.total.rate().text(), lower.text(), upper.text()]
-    :whole => ["{line.total.whole_rate()}", "{lower.to_int(:floor)}", "{upper.to_int(:ceiling)}"]
+    :whole_percents => [
+      "{line.total.whole_rate()}",
+      "{lower.to_int(:floor)}",
+      "{upper.to_int(:ceiling)}",
+    ]
   }
 }
 
@@ -271,7 +275,7 @@ fn percent_cells(line: Line, precision: Precision) -> List<Text> {
 pub proof fn whole_bounds_are_exact(line: Line, level: Level) {
   require line.bounds == bounds.of(line.total, level)
 
-  spec shown = percent_cells(line, :whole)
+  spec shown = percent_cells(line, :whole_percents)
   claim parsed_int(shown[1]) is some(lower)
     and if line.total.sprouted == 0 {
       lower == 0

@@ -66,7 +66,7 @@ test "a lot's name can't forge a line or hide its verdict" {
 
 fn whole_percents_of(sown: Int, sprouted: Int, level: Level) -> Text {
   report = Report([lot_of(sown, [sprouted])], false, lab_tables(), level)
-  report.rows(:whole)[1][4..7].join(" ")
+  report.rows(:whole_percents)[1][4..7].join(" ")
 }
 
 test "whole bounds are rounded outward, even where the nearest is inward" {

@@ -27,7 +27,7 @@ pub spec fn Outcome.is_for(self, lot: Lot, tables: Tables) -> Bool {
   } else if lot.tests.any(test => test.trays.total.sown != lot.tests[0].trays.total.sown) {
     @set == all_tests(lot) and @ruling is :compared(:not_covered(:unequal_sizes))
   } else {
-    @ruling is :compared(verdict) and any set in 1..512 {
+    @ruling is :compared(verdict) and any set: TestSet {
       Trial { set, verdict }.is_last(lot, tables.tests)
         and @set == if verdict is :pass(_) { set } else { all_tests(lot) }
     }

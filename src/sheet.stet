@@ -1,7 +1,6 @@
 // Reads the CSV that all the input files are written in, and says where it's wrong.
 import csv
 import unicode
-import ./lots { Seeds }
 import ./names { can_be_seen, key_of }
 import ./percent { Hundredths, Percent }
 
@@ -227,7 +226,7 @@ pub fn Record.text(self, column: Str) -> Str {
   cell
 }
 
-pub fn Record.whole_number(self, column: Str, low: Seeds, high: Seeds) -> Seeds {
+pub fn Record.whole_number(self, column: Str, low: Int, high: Int) -> Int {
   claim if succeeds { low <= result <= high and @has_number(column, result) }
 
   cell = @text(column)

@@ -3,7 +3,7 @@ import ./helpers { Format, mistake_from }
 import ./inputs { Compared, parse_lots, parse_table }
 import ./lots { Lot }
 
-fn pairs(text: Str) -> List<(Size, Text, Seeds)> {
+fn pairs(text: Str) -> List<(Size, Text, Int)> {
   records(text, required(["name", "n"]))
     .map(row => (row.line, "{row.text("name")}", row.whole_number("n", 1, 9)))
 }

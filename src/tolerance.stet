@@ -5,7 +5,7 @@ import ./percent { Percent, WholePercent }
 // The largest gap that's allowed between the best and worst of `replicates` counts of `seeds_each`
 // seeds, when the average rate is from `rate_from` to `rate_to`, both included.
 pub data Row {
-  replicates: Seeds,
+  replicates: Size,
   seeds_each: Seeds,
   rate_from: WholePercent,
   rate_to: WholePercent,
@@ -45,7 +45,7 @@ pub spec fn covers(row: Row, counts: [Count]) -> Bool {
 pub spec fn agree(row: Row, counts: [Count]) -> Bool {
   every a in counts {
     every b in counts {
-      (a.sprouted - b.sprouted) * percent.whole <= row.max_gap.units * row.seeds_each
+      (a.sprouted - b.sprouted) * percent.max_units <= row.max_gap.units * row.seeds_each
     }
   }
 }
