@@ -20,7 +20,9 @@ const certainty = 100_000_000  // 100% in a Level's units
 
 pub data Bounds { lower: Percent, upper: Percent }
 
-// Whether a tail's chance is at most half of what the level leaves over, such as 2.5% at 95%.
+// Whether a tail's chance is at most half of what the level leaves over, such as 2.5% at 95%. The
+// specs and claims here repeat `certainty` and `percent.max_units` on purpose, so that a slip in
+// either fails the proof.
 pub spec fn is_rare(tail: Int, sown: Int, level: Level) -> Bool {
   tail * 200_000_000 <= Int(10_000).power(sown) * (100_000_000 - level.units)
 }

@@ -61,7 +61,7 @@ pub spec fn has_every_test(trays: [Tray]) -> Bool {
 }
 
 // Whether there are some trays, none of them clash, and no lot is too large to count or has a test
-// missing.
+// missing. It repeats `max_seeds` on purpose, so that a slip in that constant fails the proof.
 pub spec fn are_usable(trays: [Tray]) -> Bool {
   trays.size > 0
     and is_free_of_clashes(trays)

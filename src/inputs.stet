@@ -35,6 +35,8 @@ fn tray_columns(compares_tests: Bool) -> List<Column> {
   sheet.required(["lot", "tray", "sown", "sprouted"]) + [Column { name: "test", need }]
 }
 
+// This and `is_row_in` repeat the headings and `summary_names` on purpose, so that a slip in the
+// code's lists can't change what's claimed too.
 spec fn is_tray_in(tray: Tray, record: Record) -> Bool {
   record.has_text("lot", tray.lot)
     and (if tray.test is some(number) {

@@ -32,6 +32,7 @@ pub fn Lot.latest(self) -> read Test {
 }
 
 pub fn Count.rate(self) -> Percent {
+  // This spells out twice `percent.max_units` on purpose, so that a slip in it fails the proof.
   claim (2 * result.units - 1) * @sown <= 20_000 * @sprouted < (2 * result.units + 1) * @sown
 
   percent.nearest(@sprouted, @sown)

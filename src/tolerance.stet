@@ -41,11 +41,13 @@ pub spec fn covers(row: Row, counts: [Count]) -> Bool {
     and (2 * row.rate_from - 1) * sown <= 200 * sprouted < (2 * row.rate_to + 1) * sown
 }
 
-// Whether no two of the counts that `row` covers differ by more than it allows.
+// Whether no two of the counts that `row` covers differ by more than it allows. This and
+// `is_gap_of` repeat `percent.max_units` on purpose, so that a slip in that constant fails the
+// proof.
 pub spec fn agree(row: Row, counts: [Count]) -> Bool {
   every a in counts {
     every b in counts {
-      (a.sprouted - b.sprouted) * percent.max_units <= row.max_gap.units * row.seeds_each
+      (a.sprouted - b.sprouted) * 10_000 <= row.max_gap.units * row.seeds_each
     }
   }
 }

@@ -1,5 +1,9 @@
 #!/usr/bin/env python3
-"""Compares the built program's report with a slow model of the spec, on random lots and tables."""
+"""Compares the built program's report with a slow model of the spec, on random lots and tables.
+
+It repeats the program's rules, constants and words on purpose. Keep it apart from the program, so
+that one slip can't change both.
+"""
 import os
 import random
 import subprocess
