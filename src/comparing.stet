@@ -1,13 +1,13 @@
 // Compares a lot's tests with each other, and chooses the set of them to report.
 import ./lots { Count, Group, Lot, Seeds, Test, TestNumber, max_tests }
-import ./tolerance { Table, Verdict }
+import ./tolerance { Table, Agreement }
 
 // Test n is in a set if bit n - 1 is. So of two sets, the one with the later tests, comparing from
 // the latest back, is the larger number.
 pub type TestSet = Int where 1 <= it < (1 << max_tests)
 
 // A set of tests, and what the table for comparing tests says about it.
-pub data Trial { set: TestSet, verdict: Verdict }
+pub data Trial { set: TestSet, agreement: Agreement }
 
 pub fn is_in(number: TestNumber, set: TestSet) -> Bool { ((set >> (number - 1)) & 1) == 1 }
 
@@ -53,16 +53,16 @@ pub spec fn all_disagree_above(size: Int, lot: Lot, between: Table) -> Bool {
 pub spec fn Trial.is_decisive(self, lot: Lot, between: Table) -> Bool {
   totals = totals_in(@set, lot)
   sprouted = totals.sum(total => total.sprouted)
-  is_candidate(@set, lot) and between.gives(@verdict, totals) and every set: TestSet {
+  is_candidate(@set, lot) and between.gives(@agreement, totals) and every set: TestSet {
     rival = totals_in(set, lot)
     rival_sprouted = rival.sum(total => total.sprouted)
     if is_candidate(set, lot) and rival.size == totals.size {
-      match @verdict {
+      match @agreement {
         :not_covered(_) => between.has_row_for(rival) or sprouted <= rival_sprouted
-        :pass(_) => between.demands_retest(rival)
+        :agree(_) => between.demands_retest(rival)
           or (between.allows(rival)
             and (rival_sprouted < sprouted or (rival_sprouted == sprouted and set <= @set)))
-        :retest(_) => false
+        :disagree(_) => false
       }
     }
   }
@@ -70,22 +70,22 @@ pub spec fn Trial.is_decisive(self, lot: Lot, between: Table) -> Bool {
 
 // Whether comparing the lot's tests, from all of them down to pairs, ends with this trial.
 pub spec fn Trial.is_last(self, lot: Lot, between: Table) -> Bool {
-  if @verdict is :retest(_) {
+  if @agreement is :disagree(_) {
     @set == all_tests(lot)
-      and between.gives(@verdict, totals_in(@set, lot))
+      and between.gives(@agreement, totals_in(@set, lot))
       and all_disagree_above(1, lot, between)
   } else {
     @is_decisive(lot, between) and all_disagree_above(totals_in(@set, lot).size, lot, between)
   }
 }
 
-// Returns the set that passes, or the one that has no row. If every set disagrees, it returns the
+// Returns the set that agrees, or the one that has no row. If every set disagrees, it returns the
 // set of all the tests.
 pub fn compare(lot: Lot, between: Table) -> Trial {
   require lot.tests.size >= 2
   claim result.is_last(lot, between)
   claim if lot.tests.any(test => test.trays.total.sown != lot.tests[0].trays.total.sown) {
-    result.verdict is :not_covered(:unequal_sizes)
+    result.agreement is :not_covered(:unequal_sizes)
   }
 
   // The first set has every test, so no row covers it if the tests differ in size.
@@ -102,7 +102,7 @@ pub fn compare(lot: Lot, between: Table) -> Trial {
     if decide_at(size, lot, between) is some(trial) { return trial }
   }
 
-  Trial { set: all_tests(lot), verdict: between.judge(totals_of(all_tests(lot), lot)) }
+  Trial { set: all_tests(lot), agreement: between.judge(totals_of(all_tests(lot), lot)) }
 }
 
 // Returns none if every candidate of `size` tests has a row, and none of them agrees.
@@ -121,10 +121,10 @@ fn decide_at(size: Size, lot: Lot, between: Table) -> Trial? {
   }
 
   tried = try_all(size, lot, between)
-  uncovered = tried.filter(entry => entry.trial.verdict is :not_covered(_))
+  uncovered = tried.filter(entry => entry.trial.agreement is :not_covered(_))
   if uncovered.min_by(entry => entry.sprouted) is some(lowest) { return lowest.trial }
 
-  agreeing = tried.filter(entry => entry.trial.verdict is :pass(_))
+  agreeing = tried.filter(entry => entry.trial.agreement is :agree(_))
   agreeing.max_by(entry => (entry.sprouted, entry.trial.set))?.trial
 }
 
@@ -138,7 +138,7 @@ fn try_all(size: Size, lot: Lot, between: Table) -> List<Entry> {
     totals = totals_in(entry.trial.set, lot)
     is_candidate(entry.trial.set, lot)
       and totals.size == size
-      and between.gives(entry.trial.verdict, totals)
+      and between.gives(entry.trial.agreement, totals)
       and entry.sprouted == totals.sum(total => total.sprouted)
   }
 
@@ -153,7 +153,7 @@ fn try_all(size: Size, lot: Lot, between: Table) -> List<Entry> {
     if not is_in(lot.latest().number, set) { continue }
     totals = totals_of(set, lot)
     if totals.counts.size == size {
-      trial = Trial { set, verdict: between.judge(totals) }
+      trial = Trial { set, agreement: between.judge(totals) }
       tried.push(Entry { trial, sprouted: totals.total.sprouted })
     }
   }

@@ -3,7 +3,7 @@ import ./bounds { Bounds, Level }
 import ./comparing { TestSet, is_in, tests_in }
 import ./lots { Count, Group, Lot, Test, TestNumber }
 import ./retests { Outcome, Tables }
-import ./tolerance { Comparison, Verdict }
+import ./tolerance { Comparison, Agreement }
 
 // The figures for one row of the report, which are those of its tests' seeds together.
 pub data Line {
@@ -15,7 +15,7 @@ pub data Line {
   remark: Remark,
 }
 
-pub type Remark = only_test(Verdict) | one_of_several(Verdict) | retested(Outcome)
+pub type Remark = only_test(Agreement) | one_of_several(Agreement) | retested(Outcome)
 
 // How a line counts in the summary and the exit code.
 pub type Standing = pass | retest | not_covered
@@ -26,25 +26,25 @@ pub data Finding { test_lines: List<Line>, result_line: Line }
 // Returns none for one of several tests, which isn't the lot's result.
 pub table Remark.standing(self) -> Standing? {
   :one_of_several(_)                                         => none
-  :only_test(verdict)                                        => standing_of(verdict)
-  :retested(Outcome { ruling: :compared(verdict), .. })      => standing_of(verdict)
+  :only_test(agreement)                                      => standing_of(agreement)
+  :retested(Outcome { ruling: :compared(agreement), .. })    => standing_of(agreement)
   :retested(Outcome { ruling: :trays_disagree(_), .. })      => :retest
   :retested(Outcome { ruling: :test_not_covered(_, _), .. }) => :not_covered
 }
 
-table standing_of(verdict: Verdict) -> Standing {
-  :pass(_)        => :pass
-  :retest(_)      => :retest
+table standing_of(agreement: Agreement) -> Standing {
+  :agree(_)       => :pass
+  :disagree(_)    => :retest
   :not_covered(_) => :not_covered
 }
 
 // Returns the gap and the allowance that the remark rests on, if it has them.
 pub fn Remark.comparison(self) -> Comparison? {
   match self {
-    :only_test(verdict)
-      | :one_of_several(verdict)
-      | :retested(Outcome { ruling: :compared(verdict), .. }) => if verdict is :pass(shown)
-          | :retest(shown) {
+    :only_test(agreement)
+      | :one_of_several(agreement)
+      | :retested(Outcome { ruling: :compared(agreement), .. }) => if agreement is :agree(shown)
+          | :disagree(shown) {
             shown
           } else {
             none
@@ -82,8 +82,8 @@ pub spec fn Finding.is_about(self, lot: Lot, tables: Tables, level: Level) -> Bo
   if lot.tests.size == 1 {
     @test_lines.size == 0
       and @result_line.is_about(lot, lot.tests, level)
-      and @result_line.remark is :only_test(verdict)
-      and tables.trays.gives(verdict, lot.tests[0].trays.counts)
+      and @result_line.remark is :only_test(agreement)
+      and tables.trays.gives(agreement, lot.tests[0].trays.counts)
   } else {
     @result_line.remark is :retested(outcome)
       and outcome.is_for(lot, tables)
@@ -91,8 +91,8 @@ pub spec fn Finding.is_about(self, lot: Lot, tables: Tables, level: Level) -> Bo
       and @test_lines.size == lot.tests.size
       and every at, test in lot.tests {
         @test_lines[at].is_about(lot, [test], level)
-          and @test_lines[at].remark is :one_of_several(verdict)
-          and tables.trays.gives(verdict, test.trays.counts)
+          and @test_lines[at].remark is :one_of_several(agreement)
+          and tables.trays.gives(agreement, test.trays.counts)
       }
   }
 }
@@ -102,7 +102,7 @@ pub spec fn passes(lot: Lot, tables: Tables) -> Bool {
     tables.trays.allows(lot.tests[0].trays.counts)
   } else {
     any outcome: Outcome {
-      outcome.is_for(lot, tables) and outcome.ruling is :compared(:pass(_))
+      outcome.is_for(lot, tables) and outcome.ruling is :compared(:agree(_))
     }
   }
 }

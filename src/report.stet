@@ -5,7 +5,7 @@ import ./findings { Finding, Line, Remark, Standing }
 import ./lots { Count, Lot }
 import ./percent { Hundredths, Percent }
 import ./retests { Tables }
-import ./tolerance { Lookup, Uncovered, Verdict }
+import ./tolerance { Lookup, Uncovered, Agreement }
 
 pub type Report { level: Level, has_test_column: Bool, findings: List<Finding> }
 
@@ -84,10 +84,10 @@ spec fn reads_as(cell: Str, value: Percent) -> Bool {
 // Whether a reader of these words gets the remark's verdict.
 spec fn is_worded(remark: Remark, words: Str) -> Bool {
   match remark {
-    :one_of_several(:pass(_)) => words == "(trays agree)"
-    :one_of_several(:retest(_)) => words == "(trays disagree)"
+    :one_of_several(:agree(_)) => words == "(trays agree)"
+    :one_of_several(:disagree(_)) => words == "(trays disagree)"
     :one_of_several(:not_covered(_)) => words == "(not covered)"
-    :only_test(:retest(_)) => words == "RETEST"
+    :only_test(:disagree(_)) => words == "RETEST"
     else => (words == "pass") == (remark.standing() == :pass)
       and words.starts_with("RETEST: ") == (remark.standing() == :retest)
       and words.starts_with("NOT COVERED") == (remark.standing() == :not_covered)
@@ -97,12 +97,12 @@ spec fn is_worded(remark: Remark, words: Str) -> Bool {
 // Whether these cells have the figures that the remark's verdict rests on, or dashes if it has
 // none.
 spec fn shows_gap(remark: Remark, gap: Str, allowed: Str) -> Bool {
-  verdict: Verdict? = match remark {
+  agreement: Agreement? = match remark {
     :only_test(given) | :one_of_several(given) => given
     :retested(outcome) => if outcome.ruling is :compared(given) { given } else { none }
   }
 
-  if verdict is some(:pass(shown) | :retest(shown)) {
+  if agreement is some(:agree(shown) | :disagree(shown)) {
     reads_as(gap, shown.gap) and reads_as(allowed, shown.allowed)
   } else {
     gap == "-" and allowed == "-"
@@ -301,11 +301,11 @@ fn verdict_cell(remark: Remark) -> Text {
   claim is_worded(remark, result)
 
   match remark {
-    :only_test(:pass(_)) => "pass"
-    :only_test(:retest(_)) => "RETEST"
+    :only_test(:agree(_)) => "pass"
+    :only_test(:disagree(_)) => "RETEST"
     :only_test(:not_covered(reason)) => "NOT COVERED: {explain(reason)}"
-    :one_of_several(:pass(_)) => "(trays agree)"
-    :one_of_several(:retest(_)) => "(trays disagree)"
+    :one_of_several(:agree(_)) => "(trays agree)"
+    :one_of_several(:disagree(_)) => "(trays disagree)"
     :one_of_several(:not_covered(_)) => "(not covered)"
     :retested(outcome) => match outcome.ruling {
       :trays_disagree(number) => "RETEST: the trays of test {number} disagree"
@@ -313,8 +313,8 @@ fn verdict_cell(remark: Remark) -> Text {
       :compared(:not_covered(:unequal_sizes)) => "NOT COVERED: the tests differ in size"
       :compared(:not_covered(:no_row(Lookup { replicates, seeds_each, average }))) =>
         "NOT COVERED: no row for {replicates} tests of {seeds_each} seeds at {average}%"
-      :compared(:pass(_)) => "pass"
-      :compared(:retest(_)) => "RETEST: the tests disagree"
+      :compared(:agree(_)) => "pass"
+      :compared(:disagree(_)) => "RETEST: the tests disagree"
     }
   }
 }

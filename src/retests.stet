@@ -1,7 +1,7 @@
 // The result of a lot that has been tested more than once.
 import ./comparing { TestSet, Trial, all_tests, is_in, totals_in }
 import ./lots { Lot, TestNumber }
-import ./tolerance { Table, Uncovered, Verdict }
+import ./tolerance { Table, Uncovered, Agreement }
 
 // `trays` limits the gap between one test's trays, and `tests` the gap between a lot's tests.
 pub data Tables { trays: Table, tests: Table }
@@ -9,7 +9,7 @@ pub data Tables { trays: Table, tests: Table }
 pub type Ruling =
   | trays_disagree(TestNumber)
   | test_not_covered(TestNumber, Uncovered)
-  | compared(Verdict)
+  | compared(Agreement)
 
 // The ruling on a lot, and the tests that it's reported for.
 pub data Outcome { set: TestSet, ruling: Ruling }
@@ -27,9 +27,9 @@ pub spec fn Outcome.is_for(self, lot: Lot, tables: Tables) -> Bool {
   } else if lot.tests.any(test => test.trays.total.sown != lot.tests[0].trays.total.sown) {
     @set == all_tests(lot) and @ruling is :compared(:not_covered(:unequal_sizes))
   } else {
-    @ruling is :compared(verdict) and any set: TestSet {
-      Trial { set, verdict }.is_last(lot, tables.tests)
-        and @set == if verdict is :pass(_) { set } else { all_tests(lot) }
+    @ruling is :compared(agreement) and any set: TestSet {
+      Trial { set, agreement }.is_last(lot, tables.tests)
+        and @set == if agreement is :agree(_) { set } else { all_tests(lot) }
     }
   }
 }
@@ -46,10 +46,10 @@ pub spec fn may_pass(lot: Lot, set: TestSet, tables: Tables) -> Bool {
 pub fn outcome(lot: Lot, tables: Tables) -> Outcome {
   require lot.tests.size >= 2
   claim result.is_for(lot, tables)
-  claim if result.ruling is :compared(:pass(_)) { may_pass(lot, result.set, tables) }
+  claim if result.ruling is :compared(:agree(_)) { may_pass(lot, result.set, tables) }
 
   all = all_tests(lot)
-  if tables.trays.judge(lot.latest().trays) is :retest(_) {
+  if tables.trays.judge(lot.latest().trays) is :disagree(_) {
     return Outcome { set: all, ruling: :trays_disagree(lot.latest().number) }
   }
 
@@ -60,6 +60,6 @@ pub fn outcome(lot: Lot, tables: Tables) -> Outcome {
   }
 
   // No row covers tests that differ in size, so those stop at the first set, which has them all.
-  Trial { set, verdict } = comparing.compare(lot, tables.tests)
-  Outcome { set: if verdict is :pass(_) { set } else { all }, ruling: :compared(verdict) }
+  Trial { set, agreement } = comparing.compare(lot, tables.tests)
+  Outcome { set: if agreement is :agree(_) { set } else { all }, ruling: :compared(agreement) }
 }

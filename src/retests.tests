@@ -16,7 +16,7 @@ test "the latest test's trays come before all else" {
 
 test "an earlier test takes part even if its trays disagreed" {
   expect outcome_of([uneven(), even()])
-    == Outcome { set: 0b11, ruling: :compared(:pass(Comparison { gap: 0, allowed: 4 })) }
+    == Outcome { set: 0b11, ruling: :compared(:agree(Comparison { gap: 0, allowed: 4 })) }
 }
 
 test "the earliest test that isn't covered is named, even if the later ones agree" {

@@ -1,4 +1,4 @@
-// A tolerance table of the lab's, and the verdict that it gives on a group of counts.
+// A tolerance table of the lab's, and whether a group of counts agrees by it.
 import ./lots { Count, Group, Seeds }
 import ./percent { Percent, WholePercent }
 
@@ -21,7 +21,8 @@ pub type Table { pub readonly rows: List<Row> = [] }
 // `earlier` is the position of the row that's in the way.
 pub data Overlap { earlier: Size }
 
-pub type Verdict = pass(Comparison) | retest(Comparison) | not_covered(Uncovered)
+// What a table says about one test's trays, or about some tests. It takes more to pass a lot.
+pub type Agreement = agree(Comparison) | disagree(Comparison) | not_covered(Uncovered)
 
 // `gap` is rounded up, so it's above `allowed` just when the exact gap is.
 pub data Comparison { gap: Percent, allowed: Percent }
@@ -94,13 +95,13 @@ pub spec fn is_true_of(reason: Uncovered, counts: [Count]) -> Bool {
   }
 }
 
-// Whether `verdict` is the table's on these counts, with true figures or a true reason.
-pub spec fn Table.gives(self, verdict: Verdict, counts: [Count]) -> Bool {
-  (verdict is :pass(_)) == @allows(counts)
-    and (verdict is :retest(_)) == @demands_retest(counts)
-    and match verdict {
-      :pass(shown) | :retest(shown) => is_gap_of(shown.gap, counts)
-        and (verdict is :pass(_)) == (shown.gap <= shown.allowed)
+// Whether `agreement` is what the table says of these counts, with true figures or a true reason.
+pub spec fn Table.gives(self, agreement: Agreement, counts: [Count]) -> Bool {
+  (agreement is :agree(_)) == @allows(counts)
+    and (agreement is :disagree(_)) == @demands_retest(counts)
+    and match agreement {
+      :agree(shown) | :disagree(shown) => is_gap_of(shown.gap, counts)
+        and (agreement is :agree(_)) == (shown.gap <= shown.allowed)
         and @rows.any(row => covers(row, counts) and shown.allowed == row.max_gap)
       :not_covered(reason) => not @has_row_for(counts) and is_true_of(reason, counts)
     }
@@ -129,11 +130,11 @@ fn Row.answers(self, lookup: Lookup) -> Bool {
     and @rate_from <= lookup.average <= @rate_to
 }
 
-pub fn Table.judge(self, group: Group) -> Verdict {
+pub fn Table.judge(self, group: Group) -> Agreement {
   claim @gives(result, group.counts)
 
   // `gives` asks only that some covering row has this allowance. No other row has a different one.
-  claim if result is :pass(shown) | :retest(shown) {
+  claim if result is :agree(shown) | :disagree(shown) {
     every row in @rows {
       if covers(row, group.counts) { shown.allowed == row.max_gap }
     }
@@ -149,5 +150,5 @@ pub fn Table.judge(self, group: Group) -> Verdict {
     allowed: row.max_gap,
   }
 
-  if comparison.gap > comparison.allowed { :retest(comparison) } else { :pass(comparison) }
+  if comparison.gap > comparison.allowed { :disagree(comparison) } else { :agree(comparison) }
 }

@@ -17,17 +17,17 @@ fn sample() -> Table {
 
 test "a gap that equals the allowance passes, and one more seed needs a retest" {
   expect sample().judge(group_of(100, [84, 96, 90, 90]))
-    == :pass(Comparison { gap: 12, allowed: 12 })
+    == :agree(Comparison { gap: 12, allowed: 12 })
   expect sample().judge(group_of(100, [83, 96, 90, 90]))
-    == :retest(Comparison { gap: 13, allowed: 12 })
+    == :disagree(Comparison { gap: 13, allowed: 12 })
 }
 
 test "the average is rounded to a whole percent, and a half goes up" {
   expect sample().judge(group_of(100, [87, 98, 92, 92]))
-    == :pass(Comparison { gap: 11, allowed: 11 })
+    == :agree(Comparison { gap: 11, allowed: 11 })
   expect sample().judge(group_of(100, [87, 98, 92, 93]))
-    == :retest(Comparison { gap: 11, allowed: 10 })
-  expect sample().judge(group_of(100, [88, 88, 89, 89])) is :pass(_)
+    == :disagree(Comparison { gap: 11, allowed: 10 })
+  expect sample().judge(group_of(100, [88, 88, 89, 89])) is :agree(_)
   expect sample().judge(group_of(100, [94, 94, 95, 95]))
     == :not_covered(:no_row(Lookup { replicates: 4, seeds_each: 100, average: 95 }))
 }
@@ -35,7 +35,7 @@ test "the average is rounded to a whole percent, and a half goes up" {
 test "a gap that's only a sliver too wide needs a retest" {
   thirds =
     table_of([Row { replicates: 2, seeds_each: 3, rate_from: 0, rate_to: 100, max_gap: 33.33 }])
-  expect thirds.judge(group_of(3, [1, 2])) == :retest(Comparison { gap: 33.34, allowed: 33.33 })
+  expect thirds.judge(group_of(3, [1, 2])) == :disagree(Comparison { gap: 33.34, allowed: 33.33 })
 }
 
 test "trays that agree perfectly don't pass without a row" {
