@@ -1,7 +1,7 @@
 // Helpers that several modules' tests share.
 import ./inputs
 import ./lots { Count, Group, Lot, Seeds, Test }
-import ./retests { Tables }
+import ./verdicts { Tables }
 import ./sheet { Mistake }
 import ./tolerance { Table }
 

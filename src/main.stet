@@ -8,7 +8,7 @@ import ./bounds { Level }
 import ./inputs
 import ./lots { Lot }
 import ./report { Precision, Report }
-import ./retests { Tables }
+import ./verdicts { Tables }
 import ./sheet { Mistake }
 import ./tolerance { Table }
 

@@ -1,11 +1,11 @@
 // The report on all the lots, and how it's printed.
 import unicode
 import ./bounds { Bounds, Level }
-import ./findings { Finding, Line, Remark, Standing }
+import ./findings { Finding }
 import ./lots { Count, Lot }
 import ./percent { Hundredths, Percent }
-import ./retests { Tables }
-import ./tolerance { Lookup, Uncovered, Agreement }
+import ./verdicts { Tables }
+import ./wording { Line, line_count, lines_of }
 
 pub type Report { level: Level, has_test_column: Bool, findings: List<Finding> }
 
@@ -31,78 +31,30 @@ pub spec fn Report.is_about(
     and every i, lot in lots { @findings[i].is_about(lot, tables, level) }
 }
 
-// The lines of these findings, in the order that they're printed.
-spec fn lines_of(found: [Finding]) -> [Line] {
-  found.flat_map(finding => finding.test_lines + [finding.result_line])
-}
-
 pub fn Report.new(lots: [Lot], has_test_column: Bool, tables: Tables, level: Level) -> Report {
   claim result.is_about(lots, has_test_column, tables, level)
-  claim result.all_pass() == lots.all(lot => findings.passes(lot, tables))
-
-  // The word that a technician reads in a lot's last row is the one that the tables give that lot.
-  claim every i, lot in lots {
-    every precision: Precision {
-      row = result.rows(precision)[lines_of(result.findings[..i + 1]).size]
-      words = row[row.size - 1]
-      counts = lot.latest().trays.counts
-      row[0] == lot.name
-        and (words == "pass") == findings.passes(lot, tables)
-        and if lot.tests.size == 1 {
-          (words == "RETEST") == tables.trays.demands_retest(counts)
-            and words.starts_with("NOT COVERED") == not tables.trays.has_row_for(counts)
-        }
-    }
-  }
+  claim result.all_pass() == lots.all(lot => verdicts.passes(lot, tables))
 
   var found = List<Finding>()
   for at, lot in lots {
     invariant found.size == at
     invariant every i in 0..at { found[i].is_about(lots[i], tables, level) }
-    invariant every i in 0..at {
-      (found[i].standing() == :pass) == findings.passes(lots[i], tables)
-    }
 
     found.push(Finding(lot, tables, level))
-  }
-
-  // A lot's last line is its result.
-  prove every i, finding in found {
-    1 <= lines_of(found[..i + 1]).size <= lines_of(found).size
-      and lines_of(found)[lines_of(found[..i + 1]).size - 1] == finding.result_line
   }
 
   Report { level, has_test_column, findings: found }
 }
 
-pub fn Report.all_pass(self) -> Bool { @findings.all(finding => finding.standing() == :pass) }
+pub fn Report.all_pass(self) -> Bool { @findings.all(finding => finding.verdict is :pass(_)) }
 
 spec fn reads_as(cell: Str, value: Percent) -> Bool {
   Hundredths.read(cell) is some(shown) and shown == value
 }
 
-// Whether a reader of these words gets the remark's verdict.
-spec fn is_worded(remark: Remark, words: Str) -> Bool {
-  match remark {
-    :one_of_several(:agree(_)) => words == "(trays agree)"
-    :one_of_several(:disagree(_)) => words == "(trays disagree)"
-    :one_of_several(:not_covered(_)) => words == "(not covered)"
-    :only_test(:disagree(_)) => words == "RETEST"
-    else => (words == "pass") == (remark.standing() == :pass)
-      and words.starts_with("RETEST: ") == (remark.standing() == :retest)
-      and words.starts_with("NOT COVERED") == (remark.standing() == :not_covered)
-  }
-}
-
-// Whether these cells have the figures that the remark's verdict rests on, or dashes if it has
-// none.
-spec fn shows_gap(remark: Remark, gap: Str, allowed: Str) -> Bool {
-  agreement: Agreement? = match remark {
-    :only_test(given) | :one_of_several(given) => given
-    :retested(outcome) => if outcome.ruling is :compared(given) { given } else { none }
-  }
-
-  if agreement is some(:agree(shown) | :disagree(shown)) {
+// Whether these cells have the figures that the line's words rest on, or dashes if it has none.
+spec fn shows_gap(line: Line, gap: Str, allowed: Str) -> Bool {
+  if line.comparison is some(shown) {
     reads_as(gap, shown.gap) and reads_as(allowed, shown.allowed)
   } else {
     gap == "-" and allowed == "-"
@@ -117,17 +69,17 @@ spec fn shows_percents(
   lower: Str,
   upper: Str,
 ) -> Bool {
-  Count { sown, sprouted } = line.total
+  Count { sown, sprouted } = line.figures.total
   match precision {
-    :two_decimals => reads_as(rate, line.total.rate())
-      and reads_as(lower, line.bounds.lower)
-      and reads_as(upper, line.bounds.upper)
+    :two_decimals => reads_as(rate, line.figures.total.rate())
+      and reads_as(lower, line.figures.bounds.lower)
+      and reads_as(upper, line.figures.bounds.upper)
     :whole_percents => parsed_int(rate) is some(nearest)
       and (2 * nearest - 1) * sown <= 200 * sprouted < (2 * nearest + 1) * sown
       and parsed_int(lower) is some(low)
-      and 100 * low <= line.bounds.lower.units < 100 * (low + 1)
+      and 100 * low <= line.figures.bounds.lower.units < 100 * (low + 1)
       and parsed_int(upper) is some(high)
-      and 100 * (high - 1) < line.bounds.upper.units <= 100 * high
+      and 100 * (high - 1) < line.figures.bounds.upper.units <= 100 * high
   }
 }
 
@@ -135,14 +87,14 @@ spec fn shows_percents(
 spec fn is_shown_by(line: Line, row: [Text], has_test_column: Bool, precision: Precision) -> Bool {
   first = if has_test_column { 2 } else { 1 }
   row.size == first + 9
-    and row[0] == line.name
+    and row[0] == line.figures.lot
     and (not has_test_column or row[1] == test_cell(line))
-    and parsed_int(row[first]) == line.trays
-    and parsed_int(row[first + 1]) == line.total.sown
-    and parsed_int(row[first + 2]) == line.total.sprouted
+    and parsed_int(row[first]) == line.figures.trays
+    and parsed_int(row[first + 1]) == line.figures.total.sown
+    and parsed_int(row[first + 2]) == line.figures.total.sprouted
     and shows_percents(line, precision, row[first + 3], row[first + 4], row[first + 5])
-    and is_worded(line.remark, row[first + 8])
-    and shows_gap(line.remark, row[first + 6], row[first + 7])
+    and row[first + 8] == line.words
+    and shows_gap(line, row[first + 6], row[first + 7])
 }
 
 pub fn Report.text(self, precision: Precision) -> Text {
@@ -185,11 +137,40 @@ fn Report.rows(self, precision: Precision) -> List<List<Text>> {
   claim every i, line in lines { result[i + 1] == cells(line, @has_test_column, precision) }
 
   var rows: List<List<Text>> = [@headings()]
-  for line in @findings.flat_map(finding => finding.test_lines + [finding.result_line]) {
-    rows.push(cells(line, @has_test_column, precision))
-  }
+  for line in lines_of(@findings) { rows.push(cells(line, @has_test_column, precision)) }
 
   rows
+}
+
+// The word that a technician reads in a lot's last row is the one that the tables give that lot.
+pub proof fn last_row_has_the_verdict(
+  report: Report,
+  lots: [Lot],
+  has_test_column: Bool,
+  tables: Tables,
+  level: Level,
+  precision: Precision,
+) {
+  require report.is_about(lots, has_test_column, tables, level)
+
+  claim if lines_of(report.findings) returns _ and report.rows(precision) returns rows {
+    every i, lot in lots {
+      row = rows[line_count(report.findings[..i + 1])]
+      words = row[row.size - 1]
+      counts = lot.latest().trays.counts
+      row[0] == lot.name
+        and (words == "pass") == verdicts.passes(lot, tables)
+        and if lot.tests.size == 1 {
+          (words == "RETEST") == tables.trays.demands_retest(counts)
+            and words.starts_with("NOT COVERED") == not tables.trays.has_row_for(counts)
+        }
+    }
+  }
+
+  prove every i, finding in report.findings {
+    line_count(report.findings[..i + 1])
+      == line_count(report.findings[..i]) + finding.tests.size + 1
+  }
 }
 
 // Whether two rows have the same cells under every heading but Rate, Lower and Upper.
@@ -212,45 +193,43 @@ pub proof fn only_percents_differ(report: Report) {
 
 fn Report.summary(self) -> Text {
   // Only a lot that passed is counted as within tolerance.
-  spec passes = @findings.count(finding => finding.standing() == :pass)
+  spec passes = @findings.count(finding => finding.verdict is :pass(_))
   claim result.starts_with(
     "{@findings.size.with_noun("lot", "lots")}: {passes.with_commas()} within tolerance"
   )
 
-  passed = @count(:pass).with_commas()
-  to_retest = @count(:retest).with_commas()
-  uncovered = @count(:not_covered).with_commas()
+  passed = @findings.count(finding => finding.verdict is :pass(_)).with_commas()
+  to_retest = @findings.count(finding => finding.verdict is :retest(_)).with_commas()
+  uncovered = @findings.count(finding => finding.verdict is :not_covered(_)).with_commas()
   "{@findings.size.with_noun("lot", "lots")}: "
     + "{passed} within tolerance, {to_retest} to retest, {uncovered} not covered by the table\n"
-}
-
-fn Report.count(self, standing: Standing) -> Int {
-  @findings.count(finding => finding.standing() == standing)
 }
 
 fn cells(line: Line, has_test_column: Bool, precision: Precision) -> List<Text> {
   claim is_shown_by(line, result, has_test_column, precision)
   claim result
-    == count_cells(line, has_test_column)
-      + percent_cells(line, precision)
-      + remark_cells(line.remark)
+    == count_cells(line, has_test_column) + percent_cells(line, precision) + verdict_cells(line)
 
-  count_cells(line, has_test_column) + percent_cells(line, precision) + remark_cells(line.remark)
+  count_cells(line, has_test_column) + percent_cells(line, precision) + verdict_cells(line)
 }
 
 // Returns the cells from Lot to Sprouted.
 fn count_cells(line: Line, has_test_column: Bool) -> List<Text> {
-  first: List<Text> = if has_test_column { [line.name, test_cell(line)] } else { [line.name] }
-  first + ["{line.trays}", "{line.total.sown}", "{line.total.sprouted}"]
+  first: List<Text> = if has_test_column {
+    [line.figures.lot, test_cell(line)]
+  } else {
+    [line.figures.lot]
+  }
+
+  first + ["{line.figures.trays}", "{line.figures.total.sown}", "{line.figures.total.sprouted}"]
 }
 
 // Returns the cells for Gap, Allowed and Verdict.
-fn remark_cells(remark: Remark) -> List<Text> {
-  comparison = remark.comparison()
+fn verdict_cells(line: Line) -> List<Text> {
   [
-    if comparison is some(shown) { shown.gap.text() } else { "-" },
-    if comparison is some(shown) { shown.allowed.text() } else { "-" },
-    verdict_cell(remark),
+    if line.comparison is some(shown) { shown.gap.text() } else { "-" },
+    if line.comparison is some(shown) { shown.allowed.text() } else { "-" },
+    line.words,
   ]
 }
 
@@ -259,11 +238,11 @@ fn remark_cells(remark: Remark) -> List<Text> {
 fn percent_cells(line: Line, precision: Precision) -> List<Text> {
   claim result.size == 3 and shows_percents(line, precision, result[0], result[1], result[2])
 
-  Bounds { lower, upper } = line.bounds
+  Bounds { lower, upper } = line.figures.bounds
   match precision {
-    :two_decimals => [line.total.rate().text(), lower.text(), upper.text()]
+    :two_decimals => [line.figures.total.rate().text(), lower.text(), upper.text()]
     :whole_percents => [
-      "{line.total.whole_rate()}",
+      "{line.figures.total.whole_rate()}",
       "{lower.to_int(:floor)}",
       "{upper.to_int(:ceiling)}",
     ]
@@ -273,56 +252,26 @@ fn percent_cells(line: Line, precision: Precision) -> List<Text> {
 // A certificate never rules out a rate that the count allows, and no whole bounds could rule out
 // more.
 pub proof fn whole_bounds_are_exact(line: Line, level: Level) {
-  require line.bounds == bounds.of(line.total, level)
+  require line.figures.bounds == bounds.of(line.figures.total, level)
 
   spec shown = percent_cells(line, :whole_percents)
   claim parsed_int(shown[1]) is some(lower)
-    and if line.total.sprouted == 0 {
+    and if line.figures.total.sprouted == 0 {
       lower == 0
     } else {
       every rate in 0..=100 {
-        (rate <= lower) == bounds.is_too_low(100 * rate, line.total, level)
+        (rate <= lower) == bounds.is_too_low(100 * rate, line.figures.total, level)
       }
     }
 
   claim parsed_int(shown[2]) is some(upper)
-    and if line.total.sprouted == line.total.sown {
+    and if line.figures.total.sprouted == line.figures.total.sown {
       upper == 100
     } else {
       every rate in 0..=100 {
-        (rate >= upper) == bounds.is_too_high(100 * rate, line.total, level)
+        (rate >= upper) == bounds.is_too_high(100 * rate, line.figures.total, level)
       }
     }
 }
 
-fn test_cell(line: Line) -> Text { line.tests.map(number => "{number}").join("+") }
-
-fn verdict_cell(remark: Remark) -> Text {
-  claim is_worded(remark, result)
-
-  match remark {
-    :only_test(:agree(_)) => "pass"
-    :only_test(:disagree(_)) => "RETEST"
-    :only_test(:not_covered(reason)) => "NOT COVERED: {explain(reason)}"
-    :one_of_several(:agree(_)) => "(trays agree)"
-    :one_of_several(:disagree(_)) => "(trays disagree)"
-    :one_of_several(:not_covered(_)) => "(not covered)"
-    :retested(outcome) => match outcome.ruling {
-      :trays_disagree(number) => "RETEST: the trays of test {number} disagree"
-      :test_not_covered(number, reason) => "NOT COVERED: test {number}: {explain(reason)}"
-      :compared(:not_covered(:unequal_sizes)) => "NOT COVERED: the tests differ in size"
-      :compared(:not_covered(:no_row(Lookup { replicates, seeds_each, average }))) =>
-        "NOT COVERED: no row for {replicates} tests of {seeds_each} seeds at {average}%"
-      :compared(:agree(_)) => "pass"
-      :compared(:disagree(_)) => "RETEST: the tests disagree"
-    }
-  }
-}
-
-fn explain(reason: Uncovered) -> Text {
-  match reason {
-    :unequal_sizes => "the trays differ in size"
-    :no_row(lookup) =>
-      "no row for {lookup.replicates} x {lookup.seeds_each} seeds at {lookup.average}%"
-  }
-}
+fn test_cell(line: Line) -> Text { line.figures.tests.map(number => "{number}").join("+") }
