@@ -6,8 +6,9 @@ import io
 import system
 import ./bounds { Level }
 import ./inputs
+import ./layout { Precision }
 import ./lots { Lot }
-import ./report { Precision, Report }
+import ./report { Report }
 import ./verdicts { Tables }
 import ./sheet { Mistake }
 import ./tolerance { Table }

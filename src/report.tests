@@ -66,7 +66,10 @@ test "a lot's name can't forge a line or hide its verdict" {
 
 fn whole_percents_of(sown: Int, sprouted: Int, level: Level) -> Text {
   report = Report([lot_of(sown, [sprouted])], false, lab_tables(), level)
-  report.rows(:whole_percents)[1][4..7].join(" ")
+  [headings, row] = report.rows(:whole_percents) else panic("there's one lot")
+  ["Rate", "Lower", "Upper"]
+    .map(heading => row[headings.find(heading) else panic("a heading")])
+    .join(" ")
 }
 
 test "whole bounds are rounded outward, even where the nearest is inward" {
