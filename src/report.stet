@@ -1,4 +1,4 @@
-// The report on all the lots, and how it's printed.
+// The report on all the lots: a title, a row for each line of their findings, and the summary.
 part proofs/report
 
 import unicode
@@ -6,6 +6,7 @@ import ./bounds { Level }
 import ./findings { Finding }
 import ./layout { Column, Precision }
 import ./lots { Lot }
+import ./summary
 import ./verdicts { Tables }
 import ./wording { Line, line_count, lines_of }
 
@@ -20,7 +21,7 @@ pub spec fn Report.is_about(
   tables: Tables,
   level: Level,
 ) -> Bool {
-  opaque
+  opaque  // main's proofs only pass this on, and are slow if they look inside it.
 
   @level == level
     and layout.are_columns_for(@columns, has_test_column)
@@ -32,27 +33,23 @@ pub fn Report.new(lots: [Lot], has_test_column: Bool, tables: Tables, level: Lev
   claim result.is_about(lots, has_test_column, tables, level)
   claim result.all_pass() == lots.all(lot => verdicts.passes(lot, tables))
 
-  var found = List<Finding>()
-  for at, lot in lots {
-    invariant found.size == at
-    invariant every i in 0..at { found[i].is_about(lots[i], tables, level) }
-
-    found.push(Finding(lot, tables, level))
+  Report {
+    level,
+    columns: layout.columns_for(has_test_column),
+    findings: lots.map(lot => Finding(lot, tables, level)),
   }
-
-  Report { level, columns: layout.columns_for(has_test_column), findings: found }
 }
 
 pub fn Report.all_pass(self) -> Bool { @findings.all(finding => finding.verdict is :pass(_)) }
 
 pub fn Report.text(self, precision: Precision) -> Text {
   claim result.contains(unicode.format_table(@rows(precision), @alignments()))
-  claim result.ends_with(@summary())
+  claim result.ends_with(summary.of(@findings))
 
   level = @level.text().without_trailing_zeros()
   unit = if precision == :whole_percents { "whole percents" } else { "percent" }
   "Germination in {unit}, with exact two-sided {level}% confidence bounds\n\n"
-    + "{unicode.format_table(@rows(precision), @alignments())}\n{@summary()}"
+    + "{unicode.format_table(@rows(precision), @alignments())}\n{summary.of(@findings)}"
 }
 
 fn Report.rows(self, precision: Precision) -> List<List<Text>> {
@@ -60,17 +57,3 @@ fn Report.rows(self, precision: Precision) -> List<List<Text>> {
 }
 
 fn Report.alignments(self) -> List<unicode.Align> { @columns.map(column => column.align) }
-
-fn Report.summary(self) -> Text {
-  // Only a lot that passed is counted as within tolerance.
-  spec passes = @findings.count(finding => finding.verdict is :pass(_))
-  claim result.starts_with(
-    "{@findings.size.with_noun("lot", "lots")}: {passes.with_commas()} within tolerance"
-  )
-
-  passed = @findings.count(finding => finding.verdict is :pass(_)).with_commas()
-  to_retest = @findings.count(finding => finding.verdict is :retest(_)).with_commas()
-  uncovered = @findings.count(finding => finding.verdict is :not_covered(_)).with_commas()
-  "{@findings.size.with_noun("lot", "lots")}: "
-    + "{passed} within tolerance, {to_retest} to retest, {uncovered} not covered by the table\n"
-}
