@@ -1,12 +1,42 @@
 # germcheck
 
-Reports each seed lot's germination rate with exact confidence bounds, and marks a lot for a retest
-when its trays disagree by more than the lab's tolerance table allows. Once the lot has been sown
-again, it compares the tests and gives the result to report.
+germcheck is a command for seed labs. A technician tests a lot by sowing several trays of its seed
+and counting how many sprout in each. germcheck reads those counts, reports each lot's germination
+rate with exact confidence bounds, and marks a lot for a retest when its trays disagree by more than
+the lab's tolerance table allows. Once the lot has been sown again, it compares the tests and gives
+the result to report.
 
-Build it with `stet build -o out/germcheck`, and then:
+## The two files that every run needs
 
-    $ out/germcheck samples/trays.csv --table samples/table.csv --confidence 95
+Both are UTF-8 CSV with a header. The columns may be in any order, and others are ignored.
+
+**The trays file** has a row for each tray, with the numbers of seeds that were sown and sprouted:
+
+    lot,tray,sown,sprouted
+    Wheat-12,1,100,88
+
+Only `lot` tells lots apart. A species column doesn't, so oats and rye that are both lot 7 are
+counted as one lot. Name them `Oats-7` and `Rye-7`.
+
+Leave out rows of means or totals. A tray whose whole name is `mean`, `average`, `avg`, `total` or
+`sum` is refused. Any other name, such as `Mean 1` or `Subtotal`, counts as a tray.
+
+**The tolerance table** gives the largest gap that's allowed between the best and the worst tray. It
+has a row for each number of trays, tray size and range of average rates:
+
+    trays,seeds_per_tray,rate_from,rate_to,max_gap
+    4,100,90,94,11
+
+This row lets four trays of 100 seeds differ by 11 points if their average is from 90% to 94%. The
+range is in whole percents and includes both ends. A lot's average is rounded to a whole percent,
+halves up, to look it up. `max_gap` is in percentage points, not seeds, with up to 2 decimals.
+
+## Running it
+
+Build the program with `stet build -o out/germcheck`, and give it the two files. **The numbers in
+samples/table.csv are made up,** so use your lab's own table for real work.
+
+    $ out/germcheck samples/trays.csv --table samples/table.csv
     Germination in percent, with exact two-sided 95% confidence bounds
 
     Lot       Trays  Sown  Sprouted    Rate  Lower   Upper    Gap  Allowed  Verdict
@@ -18,12 +48,22 @@ Build it with `stet build -o out/germcheck`, and then:
 
     5 lots: 3 within tolerance, 1 to retest, 1 not covered by the table
 
-"pass" means that the trays agree, and not that the rate is good enough. A gap that equals the
-allowance passes. The bounds are Clopper-Pearson bounds on all of a lot's seeds together.
-`--confidence` is a percentage from 1 to below 100, with up to 6 decimals, and is 95 if left out.
+Rate is the percentage of the lot's seeds that sprouted. Lower and Upper are its Clopper-Pearson
+bounds, on all of those seeds together, and are rounded outward. Gap is the difference between the
+best and the worst tray, rounded up, and Allowed is the table's limit on it. There are three
+verdicts:
 
-It exits with 0 if every lot passes, 1 if any needs a retest or isn't covered, 2 for a mistake in
-the command or a file (it then prints no report), and 3 if the report couldn't be written.
+- **pass** means that the trays agree, and not that the rate is good enough. A gap that equals the
+  allowance passes.
+- **RETEST** means that the gap is wider than the table allows.
+- **NOT COVERED** means that the table has no row for the lot, or that its trays differ in size.
+
+The bounds are at 95% unless you choose another level, as in `--confidence 99`. The level is a
+percentage from 1 to below 100, with up to 6 decimals.
+
+The program exits with 0 if every lot passes, and with 1 if any needs a retest or isn't covered. It
+exits with 2, and prints no report, if there's a mistake in the command or a file. It exits with 3
+if the report couldn't be written.
 
 ## Whole percents for the certificate
 
@@ -46,48 +86,6 @@ seeds is 89, though it shows as 89.50 without the option. The bounds are rounded
 and not to the nearest: Wheat-12's lower bound of 86.63 is 86, and Pea-4's upper bound of 94.38 is
 95. Gap and Allowed keep their two decimals, and the verdicts, the summary and the exit code are the
 same.
-
-## The files
-
-All are UTF-8 CSV with a header. The columns may be in any order, and others are ignored.
-
-The trays file has a row for each tray:
-
-    lot,tray,sown,sprouted
-    Wheat-12,1,100,88
-
-Only `lot` tells lots apart. A species column doesn't, so oats and rye that are both lot 7 are
-counted as one lot. Name them `Oats-7` and `Rye-7`.
-
-Leave out rows of means or totals. A tray whose whole name is `mean`, `average`, `avg`, `total` or
-`sum` is refused. Any other name, such as `Mean 1` or `Subtotal`, counts as a tray.
-
-The table has a row for each number of trays, tray size and range of average rates:
-
-    trays,seeds_per_tray,rate_from,rate_to,max_gap
-    4,100,90,94,11
-
-The range is in whole percents and includes both ends. A lot's average is rounded to a whole percent,
-halves up, to look it up. `max_gap` is in percentage points, not seeds, with up to 2 decimals. A lot
-whose trays differ in size isn't covered. **The numbers in samples/table.csv are made up,** so use
-your lab's own table.
-
-## Which spellings are one name
-
-A lot that's spelled two ways is refused, and so is a tray that's listed twice in a test. For lots,
-trays and headings, two spellings count as one name if they differ only in:
-
-- Case. The letters i, I, ı and İ are all one, so `Mısır-1` is `MISIR-1`, and `Kır` is `Kir`.
-- Full-width characters, U+FF01 to U+FF5E, for their ordinary forms, so `Ｂ－７` is `B-7`.
-- The kind of a dash. Hyphens and minus signs count as dashes, and so do `ー` (U+30FC), `⁃` (U+2043)
-  and `˗` (U+02D7).
-- The kind or number of spaces between words, or spaces at either end.
-- Characters that can't be seen.
-- Whether a letter and its accent were typed as one character or two.
-
-**Any other difference makes a second lot,** with a verdict of its own, or a second tray. That
-includes `ș` for `ş`, Greek capitals without their accent (`ΣΙΤΑΡΙ` for `Σιτάρι`), `01` for `1` and
-`A1` for `A-1`. The report prints each name as it was written.
 
 ## Retests
 
@@ -139,70 +137,88 @@ A passing result is about the chosen set, and any other is about all the lot's t
 are those of their seeds together, and its Gap is between those tests. The summary and the exit code
 count each lot once, by its result.
 
+## Which spellings are one name
+
+A lot that's spelled two ways is refused, even in different tests, and so is a tray that's listed
+twice in one test. For lots, trays and headings, two spellings count as one name if they differ only
+in these ways:
+
+- Case. The letters i, I, ı and İ are all one, so `Mısır-1` is `MISIR-1`, and `Kır` is `Kir`.
+- Full-width characters, U+FF01 to U+FF5E, for their ordinary forms, so `Ｂ－７` is `B-7`, and a
+  column headed `ｔｅｓｔ` is the `test` column.
+- The kind of a dash. Hyphens and minus signs count as dashes, and so do `ー` (U+30FC), `⁃` (U+2043)
+  and `˗` (U+02D7).
+- The kind or number of spaces between words, or spaces at either end.
+- Characters that can't be seen.
+- Whether a letter and its accent were typed as one character or two.
+
+**Any other difference makes a second lot,** with a verdict of its own, or a second tray. That
+includes a mistyped name, a ditto mark in place of one, a look-alike letter from another alphabet, a
+curly apostrophe for a straight one, `ș` for `ş`, Greek capitals without their accent (`ΣΙΤΑΡΙ` for
+`Σιτάρι`), `01` for `1` and `A1` for `A-1`. The report prints each name as it was written.
+
+## Limits
+
+- A file that was cut short can still pass, since the program can't tell that a last digit or a last
+  row is missing.
+- A lot's name in a right-to-left script, such as Hebrew or Arabic, can make a viewer show that
+  row's figures in reverse order, so take care when you copy them to a certificate.
+- A lot of 400 seeds takes well under a millisecond, and one of a million under a second. The
+  arithmetic is exact, so counts far beyond any real test are slow: a billion seeds can take half a
+  minute, and trillions can take far longer. Each row of a retested lot takes its own such time.
+- A lot of more than 10^14 seeds, over all its tests, is refused.
+- A very long table is slow to check. It takes under 0.1 s for 10,000 rows, but about 17 s for
+  160,000.
+
 ## How far to trust it
 
-Proved, for any files and any confidence level ("just when" means "if, and only if"):
+Some of the program's rules are proved, which means that a computer has checked them for every
+possible file and confidence level. The rest are only tested, which means that they were tried on
+examples.
 
-- **Reading.** Unless the run is refused, each row that isn't blank becomes one tray or one row of
-  its table, with the names and numbers that stand under its headings. No lot or tray has a blank
-  name, and no tray's name compares as `mean`, `average`, `avg`, `total` or `sum`. How names
-  compare is only tested.
-- **Gathering.** Every tray counts once, toward the lot and test that it names, and each lot appears
-  once. Noticing that the file has a `test` column is only tested. Once its rows are read, a trays
-  file is refused just when it has no trays, a tray is listed twice in a test, or a lot is spelled
-  two ways, has a test missing or has more than 10^14 seeds.
-- **Verdicts.** If a row of the table covers a test, its trays disagree just when two of them differ
-  by more than that row allows. A lot of one test gets a retest if they disagree, and passes if they
-  agree. If no row covers the test, the lot is NOT COVERED, and never passes.
-- **Results.** A retested lot's result, and the tests that it's about, follow the five steps above,
-  though it's only tested that step 4 tries every smaller set. The lot passes only if every test is
-  covered, the latest test's trays agree, and the reported set includes the latest test and agrees
-  by the `--between` table.
-- **Gaps.** Gap is the difference between the best and worst of the trays or tests that were
-  compared, rounded up to 0.01. Allowed comes from the table's row that covers them. The two never
-  contradict the verdict.
-- **Bounds.** The lower bound is the exact binomial bound rounded down to 0.01%, and the upper one
-  is the exact bound rounded up. When no seeds sprout the lower is 0, when all do the upper is 100,
-  and the other is still exact. The search for them always ends.
-- **The report.** It has one row for a lot of one test. A lot of several has one for each test,
-  even if the result leaves it out, and then one for the result. The cells hold the lot's name, that
-  row's own counts, rate, gap and allowance, and the bounds for those counts at the chosen level,
-  each under the right heading.
-- **The verdict's words.** A lot's last row reads "pass" if the lot passes, starts with "RETEST" if
-  it needs one, and otherwise starts with "NOT COVERED". Its other rows say only whether that test's
-  trays agree, disagree or aren't covered, and never "pass". The summary counts each lot once, and
-  counts only the passes as within tolerance.
-- **Whole percents.** With `--whole`, a row's rate is the nearest whole percent to its counts,
-  halves up, and its bounds are the exact ones rounded down and up to whole percents. The headings,
-  the rows and every other cell are the same as without it, and the summary and the exit code
-  follow the same rules.
-- **The command.** Once the command line is accepted, it exits with 0 or 1 only after printing the
-  whole report on the files that were named, and with 0 just when every lot passes. It exits with 2
-  just when a file is unreadable or refused, or a retested lot has no `--between`, and then prints
-  no report. With `--between`, it prints a report only if every tray has a test number.
+### What is proved
 
-Those proofs are about runs that end. They don't rule out a crash, which is left to tests and to the
-checks on indexes and arithmetic that are made at run time. They take Stet's libraries as given:
-what counts as a CSV row, how the command line is read, and how cells are lined up on the page.
+- **No tray is lost or counted twice.** Unless the run is refused, every row of the trays file
+  counts once, with its own numbers, toward the lot and test that it names. The tables are read just
+  as faithfully.
+- **Some mistakes are always refused.** They are a blank name, a tray that's named as a summary, a
+  tray that's listed twice, a lot that's spelled two ways, a missing test, too many seeds, and a
+  file with no trays.
+- **The verdict follows your table.** A lot of one test gets RETEST if two of its trays differ by
+  more than the table allows, and passes if none do. A lot that the table doesn't cover never
+  passes.
+- **A retested lot's result follows the five steps above.** It passes only if every test is covered,
+  the latest test's trays agree, and the reported tests include the latest and agree with each
+  other. Only its last row can say "pass".
+- **The bounds are the exact ones, rounded outward.** That's also so when no seeds sprout or all of
+  them do, and with `--whole`.
+- **The report shows what was found.** Every lot and every test has its row, with its own figures
+  under the right headings. Gap and Allowed never contradict the verdict, and the summary counts
+  only the passes as within tolerance.
+- **`--whole` changes no cell but Rate, Lower and Upper.** Its rate is the nearest whole percent to
+  the counts.
+- **The exit code can be relied on.** A run that checks lots exits with 0 only after it has printed
+  the whole report, and only if every lot passes. If a file is refused, it prints no report.
 
-Also only tested:
+### What is only tested
 
-- That a well-formed file is accepted, and the wording and line number of each mistake.
-- Which names of lots, trays or columns count as two spellings of one, and which count as blank.
-- The check for rows hidden by stray quotes, with each kind of line ending.
-- The order of the lots, the title with its level, the summary's other counts, that the Test cell
-  names the right tests, the words after "RETEST" or "NOT COVERED", and that the page has nothing
-  else on it.
-- That without `--whole` the rate and its bounds are written with two decimals, as the gap and the
-  allowance always are.
-- That a mistake in the command line exits with 2.
+- The proofs don't say which spellings are one name, or which names are blank. So the rules above
+  that depend on names rest on tests for that part.
+- They don't show that a well-formed file is always accepted, that a `test` column is noticed, or
+  that stray quotes can't hide a row.
+- They don't show that step 4 of a retest tries every smaller set of tests.
+- They don't cover the wording and line number of a mistake, or the exit code for a mistake in the
+  command.
+- They leave out some of the report's details. Those are the order of the lots, the title, the Test
+  cell, the reason after a verdict, the summary's other two counts, how many decimals are written,
+  and that the page has nothing else on it.
+- They don't rule out a crash. They also take it on trust that Stet's libraries split CSV into rows,
+  read the command line and line up the columns correctly.
 
-test/model.py checks the built program's figures, verdicts, title, summary and exit code against a
-separate, slow calculation, for 900 random lots of one test and 900 of up to nine, with and
-without `--whole`.
+The tests also compare the built program's reports with a separate, slow calculation, for 1,800
+random lots of up to nine tests.
 
-A lot of 400 seeds takes well under a millisecond, and one of a million under a second. The
-arithmetic is exact, so counts far beyond any real test are slow: a billion seeds can take half a
-minute, and trillions can take far longer. Each row of a retested lot takes its own such time.
-Checking a table takes time that grows with the square of its length: under 0.1 s for 10,000 rows,
-but about 17 s for 160,000.
+## Changing it
+
+AGENTS.md says where the code and the tests are, and NOTES.md lists the rules that must always hold
+and the finer points of the program's behavior.
