@@ -53,6 +53,8 @@ pub fn Report.text(self, precision: Precision) -> Text {
 }
 
 fn Report.rows(self, precision: Precision) -> List<List<Text>> {
+  claim layout.are_rows_for(result, lines_of(@findings), @columns, precision)
+
   layout.rows_for(lines_of(@findings), @columns, precision)
 }
 
