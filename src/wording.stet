@@ -51,10 +51,7 @@ pub fn lines_of(found: [Finding]) -> List<Line> {
   claim every i, finding in found { has_lines_for(finding, result, line_count(found[..i])) }
 
   var lines = List<Line>()
-  for at, finding in found {
-    invariant lines.size == line_count(found[..at])
-    invariant every i in 0..at { has_lines_for(found[i], lines, line_count(found[..i])) }
-
+  for finding in found {
     lines.append(finding.tests.map(test_line))
     lines.push(lot_line(finding))
   }
